@@ -1,0 +1,23 @@
+# Notes
+
+## Open questions
+- **Is a damaged item refunded?** The spec makes only the restocking depend on the item's
+  condition, so a damaged item is refunded in full and kept off the shelf.
+- **Which failures are definite?** Two: the stock node has no room, or the card has declined the
+  refund three times. Either one undoes the return. A silent node never does, however long it's
+  silent. The spec gives no number of tries, so three is our choice.
+- **What undoes a refund?** Nothing. It's the last step, so no later step can fail, and it's the
+  one step that saves no compensation.
+- **Can a node crash between acting and saving?** No. Each node is the system of record for its own
+  action, so paying, shelving or recording a finding is the same write that saves it. A payment
+  node in front of a separate bank would need the same protocol again between the two.
+
+## Rules that must always hold
+1. Nobody is refunded twice, or for the wrong amount.
+2. No item is restocked twice, or after inspection finds it damaged.
+3. A return that has been undone never pays out, however late a request arrives.
+4. Once a refund may have been submitted, nothing is retried or reversed until the payment node
+   has said how it ended. Silence settles nothing.
+5. A return ends all done or all undone: the shopper has the money or the item, and never both.
+6. Every return settles once the faults stop.
+7. The same seed and options give the same run.
