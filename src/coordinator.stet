@@ -1,0 +1,114 @@
+// The coordinator's rules for one return: inspect it, restock it if it's fit to sell, and refund
+// it. If a step definitely fails, the saved compensations undo the earlier ones, latest first.
+//
+// Each rule changes the saga and returns the request to send. The saga has to be saved before the
+// request leaves, so a coordinator that restarts in `refunding` knows that the refund may have
+// been submitted.
+import ./messages { Reply, Request }
+import ./payment { Money }
+
+// The return is undone when the card has declined this many attempts. Voided ones don't count, so
+// a bad network can't cost a shopper the refund.
+pub const max_declines = 3
+
+pub type Failure = no_room | card_declined
+
+pub type Stage = inspecting | restocking | refunding | undoing(Failure) | refunded | undone(Failure)
+
+pub type Compensation = send_back | unstock
+
+// All that the coordinator saves about a return.
+pub type Saga {
+  pub readonly amount: Money,
+  pub readonly stage: Stage = :inspecting,
+  pub readonly compensations: List<Compensation> = [],  // One for each step that's still done.
+  pub readonly attempt: Int = 0,                        // The latest attempt at the refund.
+  pub readonly declines: Int = 0,
+}
+
+pub fn Saga.new(amount: Money) -> Saga { Saga { amount } }
+
+pub fn Saga.is_settled(self) -> Bool { @stage is :refunded | :undone(_) }
+
+// What to send for a new saga, after a timeout and after a restart. It can't change the saga, so
+// silence settles nothing. Other requests are safe to repeat, but a refund is only asked about.
+pub fn Saga.reminder(self) -> Request? {
+  claim result is not some(:to_payment(:refund(_, _)))
+
+  match @stage {
+    :inspecting => :to_inspection(:inspect)
+    :restocking => :to_stock(:restock)
+    :refunding => :to_payment(:resolve(@attempt))
+    :undoing(_) => @compensations.last().map(compensation => compensation.request())
+    :refunded | :undone(_) => none
+  }
+}
+
+// A reply that isn't the one the saga is waiting for is old or repeated, and changes nothing.
+pub fn Saga.handle(edit self, reply: Reply) -> Request? {
+  // Only the payment node's word on the current attempt ends it.
+  claim if old @stage == :refunding
+      and not (reply is :from_payment(status) and status.attempt == old @attempt) {
+    self == old self and result is none
+  }
+
+  match (@stage, reply) {
+    (:inspecting, :from_inspection(:inspected(condition))) => {
+      @compensations.push(:send_back)
+      if condition == :damaged { return @submit_refund() }
+      @stage = :restocking
+      :to_stock(:restock)
+    }
+    (:restocking, :from_stock(:shelved)) => {
+      @compensations.push(:unstock)
+      @submit_refund()
+    }
+    (:restocking, :from_stock(:no_room)) => @undo_next(:no_room)
+    (:refunding, :from_payment(status)) if status.attempt == @attempt => @learn(status.outcome)
+    (:undoing(failure), _)
+        if @compensations.last() is some(next) and next.is_confirmed_by(reply) => {
+      _ = @compensations.pop()
+      @undo_next(failure)
+    }
+    else => none
+  }
+}
+
+fn Saga.submit_refund(edit self) -> Request {
+  @stage = :refunding
+  @attempt += 1
+  :to_payment(:refund(@attempt, @amount))
+}
+
+fn Saga.learn(edit self, outcome: payment.Outcome) -> Request? {
+  match outcome {
+    :paid => {
+      @stage = :refunded
+      none
+    }
+    :voided => @submit_refund()
+    :declined => {
+      @declines += 1
+      if @declines < max_declines { @submit_refund() } else { @undo_next(:card_declined) }
+    }
+  }
+}
+
+fn Saga.undo_next(edit self, failure: Failure) -> Request? {
+  @stage = if @compensations.is_empty() { :undone(failure) } else { :undoing(failure) }
+  @reminder()
+}
+
+fn Compensation.request(self) -> Request {
+  match self {
+    :send_back => :to_inspection(:send_back)
+    :unstock => :to_stock(:unstock)
+  }
+}
+
+fn Compensation.is_confirmed_by(self, reply: Reply) -> Bool {
+  match self {
+    :send_back => reply == :from_inspection(:sent_back)
+    :unstock => reply == :from_stock(:withdrawn)
+  }
+}

@@ -1,0 +1,62 @@
+fn answer(attempt: Int, outcome: payment.Outcome) -> Reply {
+  :from_payment(payment.Status { attempt, outcome })
+}
+
+// A saga whose item is on the shelf, and whose first attempt at the refund has just been sent.
+fn refunding() -> Saga {
+  var saga = Saga(25.00)
+  expect saga.reminder() == :to_inspection(:inspect)
+  expect saga.handle(:from_inspection(:inspected(:fit))) == :to_stock(:restock)
+  expect saga.handle(:from_stock(:shelved)) == :to_payment(:refund(1, 25.00))
+  saga
+}
+
+test "a fit item is inspected, restocked and refunded" {
+  var saga = refunding()
+  expect saga.compensations == [:send_back, :unstock]
+  expect saga.handle(answer(1, :paid)) is none
+  expect saga.stage == :refunded and saga.is_settled() and saga.reminder() is none
+}
+
+test "a damaged item skips the shelf" {
+  var saga = Saga(25.00)
+  expect saga.handle(:from_inspection(:inspected(:damaged))) == :to_payment(:refund(1, 25.00))
+  expect saga.compensations == [:send_back]
+}
+
+test "an item that there's no room for goes back to the shopper" {
+  var saga = Saga(25.00)
+  _ = saga.handle(:from_inspection(:inspected(:fit)))
+  expect saga.handle(:from_stock(:no_room)) == :to_inspection(:send_back)
+  expect saga.handle(:from_inspection(:sent_back)) is none
+  expect saga.stage == :undone(:no_room)
+}
+
+test "voided attempts are retried without limit" {
+  var saga = refunding()
+  for attempt in 1..=20 {
+    expect saga.reminder() == :to_payment(:resolve(attempt))
+    expect saga.handle(answer(attempt, :voided)) == :to_payment(:refund(attempt + 1, 25.00))
+  }
+}
+
+test "the third decline undoes the steps, latest first" {
+  var saga = refunding()
+  expect saga.handle(answer(1, :declined)) == :to_payment(:refund(2, 25.00))
+  expect saga.handle(answer(2, :declined)) == :to_payment(:refund(3, 25.00))
+  expect saga.handle(answer(3, :declined)) == :to_stock(:unstock)
+  expect saga.handle(:from_stock(:shelved)) is none
+  expect saga.reminder() == :to_stock(:unstock)
+  expect saga.handle(:from_stock(:withdrawn)) == :to_inspection(:send_back)
+  expect saga.handle(:from_stock(:withdrawn)) is none and not saga.is_settled()
+  expect saga.handle(:from_inspection(:sent_back)) is none
+  expect saga.stage == :undone(:card_declined)
+}
+
+test "an old answer says nothing about the current attempt" {
+  var saga = refunding()
+  _ = saga.handle(answer(1, :declined))
+  before = copy saga
+  expect saga.handle(each(answer(1, :declined), :from_stock(:shelved))) is none
+  expect saga == before
+}

@@ -1,0 +1,17 @@
+// What the nodes say to each other. Only the coordinator asks, and each other node answers with
+// what it has saved. The network's envelope says which return a message is about.
+import ./inspection
+import ./payment
+import ./stock
+
+pub type Node = coordinator | inspection | stock | payment
+
+pub type Request =
+  | to_inspection(inspection.Request)
+  | to_stock(stock.Request)
+  | to_payment(payment.Request)
+
+pub type Reply =
+  | from_inspection(inspection.Status)
+  | from_stock(stock.Status)
+  | from_payment(payment.Status)
