@@ -15,3 +15,12 @@ pub type Reply =
   | from_inspection(inspection.Status)
   | from_stock(stock.Status)
   | from_payment(payment.Status)
+
+pub type Message = request(Request) | reply(Reply)
+
+pub table Message.recipient(self) -> Node {
+  :request(:to_inspection(_)) => :inspection
+  :request(:to_stock(_))      => :stock
+  :request(:to_payment(_))    => :payment
+  :reply(_)                   => :coordinator
+}

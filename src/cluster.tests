@@ -1,0 +1,74 @@
+// These tests play the network by hand, to reach the orders of events that matter most.
+
+const all_well = Outside { condition: :fit, has_room: true, card_accepts: true }
+const card_declines = Outside { ..all_well, card_accepts: false }
+
+// Delivers a request and its reply, and returns the coordinator's next request.
+fn Cluster.round_trip(edit self, request: MessageId?, outside: Outside) -> MessageId? {
+  reply = @deliver(request else panic("there's a request"), outside).sent
+  @deliver(reply else panic("every request is answered"), outside).sent
+}
+
+fn Cluster.finish(edit self, outside: Outside) {
+  var request = @remind()
+  while request is not none { request = @round_trip(request, outside) }
+}
+
+// Runs a new return as far as its first refund request, which is left undelivered.
+fn Cluster.reach_refund(edit self) -> MessageId {
+  inspect = @remind()
+  restock = @round_trip(inspect, all_well)
+  refund = @round_trip(restock, all_well) else panic("a refund follows")
+  expect @sent[refund] == :request(:to_payment(:refund(1, 25.00)))
+  refund
+}
+
+test "a refund whose answer is lost is found out, and not paid again" {
+  var cluster = Cluster(25.00)
+  refund = cluster.reach_refund()
+  _ = cluster.deliver(refund, all_well)
+  cluster.finish(all_well)
+  expect cluster.saga.stage == :refunded and cluster.saga.attempt == 1
+  expect cluster.actions
+    == [:by_inspection(:found(:fit)), :by_stock(:restocked), :by_payment(:paid_out(25.00))]
+}
+
+test "a delayed refund doesn't pay after its retry has" {
+  var cluster = Cluster(25.00)
+  delayed = cluster.reach_refund()
+  cluster.finish(all_well)
+  expect cluster.actions[2..] == [:by_payment(:voided_attempt), :by_payment(:paid_out(25.00))]
+  expect cluster.deliver(delayed, all_well).action is none
+}
+
+test "no late message pays or restocks after the return is undone" {
+  var cluster = Cluster(25.00)
+  _ = cluster.reach_refund()
+  cluster.finish(card_declines)
+  expect cluster.saga.stage == :undone(:card_declined)
+  expect cluster.actions.last_items(2) == [:by_stock(:unstocked), :by_inspection(:sent_item_back)]
+
+  // The card works again, and everything that was ever sent arrives.
+  for id in 0..cluster.sent.size { expect cluster.deliver(id, all_well).action is none }
+  expect cluster.saga.stage == :undone(:card_declined)
+}
+
+test "silence settles nothing" {
+  var cluster = Cluster(25.00)
+  _ = cluster.reach_refund()
+  before = copy cluster.saga
+  for _ in 0..100 {
+    question = cluster.remind() else panic("the coordinator keeps asking")
+    expect cluster.sent[question] == :request(:to_payment(:resolve(1)))
+  }
+
+  expect cluster.saga == before
+}
+
+test "a damaged item stays off the shelf, though a second look would pass it" {
+  var cluster = Cluster(25.00)
+  inspect = cluster.remind() else panic("a new return is inspected")
+  _ = cluster.deliver(inspect, Outside { ..all_well, condition: :damaged })
+  cluster.finish(all_well)
+  expect cluster.actions == [:by_inspection(:found(:damaged)), :by_payment(:paid_out(25.00))]
+}
