@@ -11,6 +11,8 @@ import ./messages { Message, Reply, Request }
 import ./payment { Money }
 import ./stock
 
+part proofs/safety
+
 // A position in `Cluster.sent`.
 pub type MessageId = Size
 
@@ -33,6 +35,77 @@ pub type Cluster {
   pub readonly sent: List<Message> = [],
   pub readonly actions: List<Action> = [],
 }
+  // Nobody is refunded twice, or for the wrong amount.
+  claim payouts(@actions) <= 1
+  claim every action in @actions {
+    if action is :by_payment(:paid_out(amount)) { amount == @saga.amount }
+  }
+
+  // No item is restocked twice, or if it was ever found damaged.
+  claim times(@actions, :by_stock(:restocked)) <= 1
+  claim times(@actions, :by_stock(:restocked)) == 0 or findings(@actions, :damaged) == 0
+
+  // Once any undoing has begun, nothing has been paid. This holds at every later moment too.
+  claim if @saga.stage is :undoing(_) | :undone(_)
+      or times(@actions, :by_stock(:unstocked)) > 0
+      or times(@actions, :by_inspection(:sent_item_back)) > 0 {
+        payouts(@actions) == 0
+      }
+
+  // A retry or a compensation is only sent once every earlier attempt is closed and unpaid.
+  claim every message in @sent {
+    match message {
+      :request(:to_payment(:refund(attempt, _))) => is_closed_unpaid(@payment, attempt - 1)
+      :request(:to_stock(:unstock) | :to_inspection(:send_back)) =>
+        is_closed_unpaid(@payment, @saga.attempt)
+      else => true
+    }
+  }
+
+  // A refunded shopper has the money, and the store has the item, on the shelf if it's fit.
+  claim if @saga.stage == :refunded {
+    payouts(@actions) == 1
+      and times(@actions, :by_inspection(:sent_item_back)) == 0
+      and on_shelf(@actions) == findings(@actions, :fit)
+  }
+
+  // An undone return's item is off the shelf and back with the shopper, after a definite failure.
+  claim if @saga.stage is :undone(failure) {
+    times(@actions, :by_inspection(:sent_item_back)) == 1
+      and on_shelf(@actions) == 0
+      and match failure {
+        :no_room => times(@actions, :by_stock(:refused_item)) == 1
+        :card_declined => times(@actions, :by_payment(:card_declined)) == 3
+      }
+  }
+
+  // Why those stay true.
+  claim records_match_actions(@inspection, @stock, @payment, @actions)
+  claim saga_matches_records(@saga, @inspection, @stock, @payment, @actions)
+  claim every message in @sent {
+    is_harmless(message, @saga, @inspection, @stock, @payment, findings(@actions, :fit))
+  }
+
+spec fn times(actions: [Action], wanted: Action) -> Int {
+  actions.count(action => action == wanted)
+}
+
+spec fn findings(actions: [Action], condition: inspection.Condition) -> Int {
+  times(actions, :by_inspection(:found(condition)))
+}
+
+spec fn payouts(actions: [Action]) -> Int {
+  actions.count(action => action is :by_payment(:paid_out(_)))
+}
+
+spec fn on_shelf(actions: [Action]) -> Int {
+  times(actions, :by_stock(:restocked)) - times(actions, :by_stock(:unstocked))
+}
+
+// No attempt up to this one has paid, and the payment node will refuse them all from now on.
+spec fn is_closed_unpaid(status: payment.Status, attempt: Int) -> Bool {
+  attempt < status.attempt or (attempt == status.attempt and status.outcome != :paid)
+}
 
 // The coordinator has saved a new return, and hasn't sent anything yet.
 pub fn Cluster.new(amount: Money) -> Cluster { Cluster { saga: Saga(amount) } }
@@ -47,6 +120,11 @@ pub fn Cluster.remind(edit self) -> MessageId? {
 pub fn Cluster.deliver(edit self, id: MessageId, outside: Outside) -> Turn {
   require id < @sent.size
 
+  // What's been done or sent is never forgotten, so the claims above are about all of history.
+  claim @actions == if result.action is some(done) { old @actions + [done] } else { old @actions }
+  claim @sent.size >= old @sent.size and @sent[..old @sent.size] == old @sent
+  claim @saga.amount == old @saga.amount
+
   match @sent[id] {
     :request(request) => @serve(request, outside)
     :reply(reply) => Turn { action: none, sent: @hear(reply) }
@@ -54,6 +132,8 @@ pub fn Cluster.deliver(edit self, id: MessageId, outside: Outside) -> Turn {
 }
 
 fn Cluster.serve(edit self, request: Request, outside: Outside) -> Turn {
+  proved require @sent.has(:request(request))
+
   (action, reply): (Action?, Reply) = match request {
     :to_inspection(asked) => {
       done = @inspection.handle(asked, outside.condition)
@@ -75,6 +155,8 @@ fn Cluster.serve(edit self, request: Request, outside: Outside) -> Turn {
 }
 
 fn Cluster.hear(edit self, reply: Reply) -> MessageId? {
+  proved require @sent.has(:reply(reply))
+
   request = try @saga.handle(reply)
   @sent.push(:request(request))
   @sent.size - 1
