@@ -11,7 +11,7 @@ import ./messages { Message, Reply, Request }
 import ./payment { Money }
 import ./stock
 
-part proofs/safety
+part proofs/safety, proofs/progress
 
 // A position in `Cluster.sent`.
 pub type MessageId = Size

@@ -9,10 +9,7 @@ fn Cluster.round_trip(edit self, request: MessageId?, outside: Outside) -> Messa
   @deliver(reply else panic("every request is answered"), outside).sent
 }
 
-fn Cluster.finish(edit self, outside: Outside) {
-  var request = @remind()
-  while request is not none { request = @round_trip(request, outside) }
-}
+fn Cluster.finish(edit self, outside: Outside) { @settle_undisturbed([outside; 7]) }
 
 // Runs a new return as far as its first refund request, which is left undelivered.
 fn Cluster.reach_refund(edit self) -> MessageId {
@@ -71,4 +68,10 @@ test "a damaged item stays off the shelf, though a second look would pass it" {
   _ = cluster.deliver(inspect, Outside { ..all_well, condition: :damaged })
   cluster.finish(all_well)
   expect cluster.actions == [:by_inspection(:found(:damaged)), :by_payment(:paid_out(25.00))]
+}
+
+test "the longest way takes all seven round trips" {
+  var cluster = Cluster(25.00)
+  cluster.finish(card_declines)
+  expect cluster.saga.stage == :undone(:card_declined) and cluster.sent.size == 14
 }
