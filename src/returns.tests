@@ -1,0 +1,15 @@
+test "a full shelf and a declining card recover after they've refused" {
+  item = Return { name: "lamp", amount: 25.00, shelf_full: true, declines: 2 }
+  declined = Action.by_payment(:card_declined)
+  expect item.outside([declined])
+    == Outside { condition: :fit, has_room: false, card_accepts: false }
+  expect item.outside([:by_stock(:refused_item), declined, declined])
+    == Outside { condition: :fit, has_room: true, card_accepts: true }
+}
+
+test "made-up returns follow the seed, and have every kind of trouble" {
+  made = generate(1, 100)
+  expect made.size == 100 and made == generate(1, 100) and made != generate(2, 100)
+  expect made.any(item => item.condition == :damaged) and made.any(item => item.shelf_full)
+  for declines in 0..=3 { expect made.any(item => item.declines == declines) }
+}
