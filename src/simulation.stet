@@ -1,0 +1,129 @@
+// Runs returns through the nodes on a simulated clock. Every choice comes from the seed.
+import random { Rng }
+import ./cluster { Action, Cluster, MessageId }
+import ./coordinator { Stage }
+import ./events { Event, Step }
+import ./network { Faults, Tick }
+import ./returns { Return }
+
+// How long the coordinator waits for an answer. It's longer than a healthy round trip.
+const timeout = 50
+
+// A run that's still busy this long after the faults stop is cut off, with its returns as they are.
+const cutoff = 5_000
+
+// Returns come in during the first half of the time before `faults_stop`.
+pub data Plan { seed: Int, faults: Faults = Faults {}, faults_stop: u32 }
+
+// How a return ended up.
+pub data Record { stage: Stage? = none, settled_at: Tick? = none, actions: List<Action> = [] }
+
+type Task =
+  | open(index: Size)
+  | deliver(index: Size, MessageId)
+  | check_timer(index: Size)
+  | stop_faults
+
+// `order` breaks ties, so that tasks for the same tick run in the order they were planned.
+type Planned { at: Tick, order: Int, task: Task }
+
+fn is_sooner(a: Planned, b: Planned) -> Bool { (a.at, a.order) < (b.at, b.order) }
+
+type Simulation {
+  returns: [Return],
+  rng: Rng,
+  faults: Faults,
+  now: Tick = 0,
+  agenda: Heap<Planned> = Heap(),
+  planned_count: Int = 0,
+  clusters: Map<Size, Cluster> = Map(),
+  timers: Map<Size, Tick> = Map(),
+  settled_at: Map<Size, Tick> = Map(),
+  events: List<Event> = [],  // Those that the observer hasn't been told of yet.
+}
+
+// Returns a record for each of `returns`, in the same order.
+pub fn run<E>(plan: Plan, returns: [Return], observe: fn(Tick, Event) fails E) -> List<Record> {
+  var simulation = Simulation { returns, rng: random.stream(plan.seed, 1), faults: plan.faults }
+  simulation.start(plan)
+  while simulation.agenda.pop(is_sooner) is some(next)
+      and next.at <= Int(plan.faults_stop) + cutoff {
+    simulation.now = next.at
+    simulation.perform(next.task)
+    for event in simulation.events { observe(next.at, event) }
+    simulation.events.clear()
+  }
+
+  List.filled_by(returns.size, index => simulation.record(index))
+}
+
+fn Simulation.start(edit self, plan: Plan) {
+  @schedule(plan.faults_stop, :stop_faults)
+  for index in 0..@returns.size {
+    @schedule(@rng.between(0, plan.faults_stop / 2), :open(index))
+  }
+}
+
+fn Simulation.schedule(edit self, at: Tick, task: Task) {
+  @agenda.push(Planned { at, order: @planned_count, task }, is_sooner)
+  @planned_count += 1
+}
+
+fn Simulation.perform(edit self, task: Task) {
+  match task {
+    :open(index) => @open(index)
+    :deliver(index, id) => @deliver(index, id)
+    :check_timer(index) => if @timers.get(index) == @now {
+      @note(index, :timed_out)
+      @remind(index)
+    }
+    :stop_faults => {
+      @faults = Faults {}
+      @events.push(:faults_stopped)
+    }
+  }
+}
+
+fn Simulation.open(edit self, index: Size) {
+  @clusters[index] = Cluster(@returns[index].amount)
+  @note(index, :opened)
+  @remind(index)
+}
+
+fn Simulation.remind(edit self, index: Size) {
+  if @clusters[index].remind() is some(id) { @send(index, id) }
+}
+
+fn Simulation.deliver(edit self, index: Size, id: MessageId) {
+  message = @clusters[index].sent[id]
+  outside = @returns[index].outside(@clusters[index].actions)
+  turn = @clusters[index].deliver(id, outside)
+  @note(index, :delivered(message, turn.action))
+  if @clusters[index].saga.is_settled() and not @settled_at.has(index) {
+    @settled_at[index] = @now
+    _ = @timers.swap_remove(index)
+    @note(index, :settled(@clusters[index].saga.stage))
+  }
+
+  if turn.sent is some(next) { @send(index, next) }
+}
+
+fn Simulation.send(edit self, index: Size, id: MessageId) {
+  message = @clusters[index].sent[id]
+  travel_times = @faults.travel_times(edit @rng)
+  for time in travel_times { @schedule(@now + time, :deliver(index, id)) }
+  @note(index, :sent(message, travel_times))
+  if message is :request(_) {
+    @timers[index] = @now + timeout
+    @schedule(@now + timeout, :check_timer(index))
+  }
+}
+
+fn Simulation.note(edit self, index: Size, take step: Step) {
+  @events.push(:of_return(index, step))
+}
+
+fn Simulation.record(self, index: Size) -> Record {
+  opened = @clusters.get(index) else return Record {}
+  Record { stage: opened.saga.stage, settled_at: @settled_at.get(index), actions: opened.actions }
+}

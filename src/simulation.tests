@@ -1,0 +1,70 @@
+const stormy = Plan {
+  seed: 1,
+  faults: Faults { loss: 20, repeat: 20, delay: 20 },
+  faults_stop: 2_000,
+}
+
+fn history(plan: Plan, items: [Return]) -> List<(Tick, Event)> {
+  var seen = List<(Tick, Event)>()
+  _ = run(plan, items, (tick, event) => seen.push((tick, event)))
+  seen
+}
+
+// What a store with one clerk and no network would do with a return.
+fn by_hand(item: Return) -> (Stage, List<Action>) {
+  var done: List<Action> = [:by_inspection(:found(item.condition))]
+  if item.condition == :fit and item.shelf_full {
+    return (:undone(:no_room), done + [:by_stock(:refused_item), :by_inspection(:sent_item_back)])
+  }
+
+  if item.condition == :fit { done.push(:by_stock(:restocked)) }
+  for _ in 0..min(item.declines, 3) { done.push(:by_payment(:card_declined)) }
+  if item.declines < 3 {
+    return (:refunded, done + [:by_payment(:paid_out(item.amount))])
+  }
+
+  if item.condition == :fit { done.push(:by_stock(:unstocked)) }
+  (:undone(:card_declined), done + [:by_inspection(:sent_item_back)])
+}
+
+// Faults may add voided attempts and take time, and change nothing else.
+fn expect_same_as_by_hand(plan: Plan, items: [Return]) {
+  for index, record in run(plan, items, (_, _) => {}) {
+    (stage, actions) = by_hand(items[index])
+    expect record.stage == stage
+    expect record.actions.filter(action => action != :by_payment(:voided_attempt)) == actions
+    expect record.settled_at is some(tick) and tick <= Int(plan.faults_stop) + 500
+  }
+}
+
+type ShortTime = u32 where it <= 3_000
+
+test "whatever the faults, each return ends as it would by hand" (
+  seed: Int,
+  faults: Faults,
+  faults_stop: ShortTime,
+) {
+  expect_same_as_by_hand(Plan { seed, faults, faults_stop }, returns.generate(seed, 12))
+}
+
+test "returns that wait out a dead network settle when it's back" {
+  plan = Plan { ..stormy, faults: Faults { loss: 100 } }
+  items = returns.generate(1, 20)
+  expect_same_as_by_hand(plan, items)
+  expect run(plan, items, (_, _) => {}).all(record => record.settled_at is some(at) and at > 2_000)
+}
+
+test "nothing times out on a healthy network" (seed: Int) {
+  seen = history(Plan { seed, faults_stop: 100 }, returns.generate(seed, 12))
+  expect not seen.any(((_, event)) => event is :of_return(_, :timed_out))
+}
+
+test "a seed repeats its run, and another seed doesn't" {
+  items = returns.generate(1, 12)
+  expect history(stormy, items) == history(stormy, items)
+  expect history(stormy, items) != history(Plan { ..stormy, seed: 2 }, items)
+}
+
+test "a run with no returns only stops the faults" {
+  expect history(stormy, []) == [(2_000, :faults_stopped)]
+}
