@@ -24,3 +24,10 @@ pub table Message.recipient(self) -> Node {
   :request(:to_payment(_))    => :payment
   :reply(_)                   => :coordinator
 }
+
+pub table Message.sender(self) -> Node {
+  :request(_)                 => :coordinator
+  :reply(:from_inspection(_)) => :inspection
+  :reply(:from_stock(_))      => :stock
+  :reply(:from_payment(_))    => :payment
+}

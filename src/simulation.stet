@@ -3,17 +3,21 @@ import random { Rng }
 import ./cluster { Action, Cluster, MessageId }
 import ./coordinator { Stage }
 import ./events { Event, Step }
+import ./messages { Node }
 import ./network { Faults, Tick }
 import ./returns { Return }
 
 // How long the coordinator waits for an answer. It's longer than a healthy round trip.
 const timeout = 50
 
+// A crashed node is down for up to this long.
+const max_downtime = 300
+
 // A run that's still busy this long after the faults stop is cut off, with its returns as they are.
 const cutoff = 5_000
 
 // Returns come in during the first half of the time before `faults_stop`.
-pub data Plan { seed: Int, faults: Faults = Faults {}, faults_stop: u32 }
+pub data Plan { seed: Int, faults: Faults = Faults {}, crashes: u32 = 0, faults_stop: u32 }
 
 // How a return ended up.
 pub data Record { stage: Stage? = none, settled_at: Tick? = none, actions: List<Action> = [] }
@@ -22,7 +26,13 @@ type Task =
   | open(index: Size)
   | deliver(index: Size, MessageId)
   | check_timer(index: Size)
+  | crash(Node)
+  | doom(Node)
+  | restart(Node)
   | stop_faults
+
+// A doomed node will crash at the worst moment: after it next saves, and before it sends.
+type Health = up | doomed | down
 
 // `order` breaks ties, so that tasks for the same tick run in the order they were planned.
 type Planned { at: Tick, order: Int, task: Task }
@@ -36,8 +46,9 @@ type Simulation {
   now: Tick = 0,
   agenda: Heap<Planned> = Heap(),
   planned_count: Int = 0,
-  clusters: Map<Size, Cluster> = Map(),
-  timers: Map<Size, Tick> = Map(),
+  health: [Health; 4] = [:up; 4],        // For each Node.
+  clusters: Map<Size, Cluster> = Map(),  // All that's on disk, which survives a crash.
+  timers: Map<Size, Tick> = Map(),       // The coordinator's memory, which doesn't.
   settled_at: Map<Size, Tick> = Map(),
   events: List<Event> = [],  // Those that the observer hasn't been told of yet.
 }
@@ -62,6 +73,15 @@ fn Simulation.start(edit self, plan: Plan) {
   for index in 0..@returns.size {
     @schedule(@rng.between(0, plan.faults_stop / 2), :open(index))
   }
+
+  if plan.faults_stop == 0 { return }
+  for _ in 0..plan.crashes {
+    node = Node.all[@rng.below(Node.all.size)]
+    @schedule(
+      @rng.below(plan.faults_stop),
+      if @rng.below(2) == 0 { :crash(node) } else { :doom(node) },
+    )
+  }
 }
 
 fn Simulation.schedule(edit self, at: Tick, task: Task) {
@@ -77,14 +97,47 @@ fn Simulation.perform(edit self, task: Task) {
       @note(index, :timed_out)
       @remind(index)
     }
+    :crash(node) => if not @is_down(node) { @crash(node) }
+    :doom(node) => if not @is_down(node) { @health[Int(node)] = :doomed }
+    :restart(node) => @restart(node)
     :stop_faults => {
       @faults = Faults {}
+      for edit health in @health {
+        if health == :doomed { health = :up }
+      }
+
       @events.push(:faults_stopped)
     }
   }
 }
 
+fn Simulation.is_down(self, node: Node) -> Bool { @health[Int(node)] == :down }
+
+fn Simulation.crash(edit self, node: Node) {
+  @health[Int(node)] = :down
+  if node == :coordinator { @timers.clear() }
+  @events.push(:crashed(node))
+  @schedule(@now + @rng.between(1, max_downtime), :restart(node))
+}
+
+// Only the coordinator has work to pick up. The other nodes wait to be asked again.
+fn Simulation.restart(edit self, node: Node) {
+  @health[Int(node)] = :up
+  @events.push(:restarted(node))
+  if node != :coordinator { return }
+  for index in @clusters.keys() {
+    if @clusters[index].saga.is_settled() { continue }
+    @note(index, :resumed)
+    @remind(index)
+  }
+}
+
 fn Simulation.open(edit self, index: Size) {
+  if @is_down(:coordinator) {
+    @schedule(@now + timeout, :open(index))  // The shopper waits, and tries again.
+    return
+  }
+
   @clusters[index] = Cluster(@returns[index].amount)
   @note(index, :opened)
   @remind(index)
@@ -96,6 +149,11 @@ fn Simulation.remind(edit self, index: Size) {
 
 fn Simulation.deliver(edit self, index: Size, id: MessageId) {
   message = @clusters[index].sent[id]
+  if @is_down(message.recipient()) {
+    @note(index, :missed(message))
+    return
+  }
+
   outside = @returns[index].outside(@clusters[index].actions)
   turn = @clusters[index].deliver(id, outside)
   @note(index, :delivered(message, turn.action))
@@ -110,6 +168,12 @@ fn Simulation.deliver(edit self, index: Size, id: MessageId) {
 
 fn Simulation.send(edit self, index: Size, id: MessageId) {
   message = @clusters[index].sent[id]
+  if @health[Int(message.sender())] == :doomed {
+    @note(index, :unsent(message))
+    @crash(message.sender())
+    return
+  }
+
   travel_times = @faults.travel_times(edit @rng)
   for time in travel_times { @schedule(@now + time, :deliver(index, id)) }
   @note(index, :sent(message, travel_times))

@@ -1,6 +1,7 @@
 const stormy = Plan {
   seed: 1,
   faults: Faults { loss: 20, repeat: 20, delay: 20 },
+  crashes: 12,
   faults_stop: 2_000,
 }
 
@@ -42,9 +43,10 @@ type ShortTime = u32 where it <= 3_000
 test "whatever the faults, each return ends as it would by hand" (
   seed: Int,
   faults: Faults,
+  crashes: u8,
   faults_stop: ShortTime,
 ) {
-  expect_same_as_by_hand(Plan { seed, faults, faults_stop }, returns.generate(seed, 12))
+  expect_same_as_by_hand(Plan { seed, faults, crashes, faults_stop }, returns.generate(seed, 12))
 }
 
 test "returns that wait out a dead network settle when it's back" {
@@ -66,5 +68,56 @@ test "a seed repeats its run, and another seed doesn't" {
 }
 
 test "a run with no returns only stops the faults" {
-  expect history(stormy, []) == [(2_000, :faults_stopped)]
+  expect history(Plan { ..stormy, crashes: 0 }, []) == [(2_000, :faults_stopped)]
+}
+
+test "a node that's down neither hears nor speaks, and none crashes once the faults stop" (
+  seed: Int,
+) {
+  var down = Set<Node>()
+  for (tick, event) in history(Plan { ..stormy, seed }, returns.generate(seed, 12)) {
+    match event {
+      :crashed(node) => {
+        expect not down.has(node) and tick < 2_000
+        down.add(node)
+      }
+      :restarted(node) => {
+        expect down.has(node)
+        down.swap_remove(node)
+      }
+      :of_return(_, :sent(message, _) | :unsent(message)) => expect not down.has(message.sender())
+      :of_return(_, :delivered(message, _)) => expect not down.has(message.recipient())
+      :of_return(_, :missed(message)) => expect down.has(message.recipient())
+      :of_return(_, :opened | :timed_out | :resumed | :settled(_)) =>
+        expect not down.has(:coordinator)
+      :faults_stopped => {}
+    }
+  }
+
+  expect down.is_empty()
+}
+
+// This reads only what the coordinator sent and was told, as someone watching its cable would.
+test "nothing is retried or reversed until the payment node has said how the refund ended" (
+  seed: Int,
+) {
+  var uncertain = Map<Size, Int>()
+  for (_, event) in history(Plan { ..stormy, seed }, returns.generate(seed, 12)) {
+    :of_return(index, step) = event else continue
+    match step {
+      :sent(:request(request), _) | :unsent(:request(request)) => {
+        if uncertain.get(index) is some(attempt) {
+          expect request == :to_payment(:resolve(attempt))
+        }
+
+        if request is :to_payment(:refund(attempt, _)) { uncertain[index] = attempt }
+      }
+      :delivered(:reply(:from_payment(status)), _) => if uncertain.get(index) == status.attempt {
+        _ = uncertain.swap_remove(index)
+      }
+      else => {}
+    }
+  }
+
+  expect uncertain.is_empty()
 }
