@@ -1,0 +1,49 @@
+// Checks what was done with a return against the item itself. It shares no code with the nodes.
+import ./cluster { Action }
+import ./network { Tick }
+import ./returns { Return }
+import ./simulation { Record }
+
+// A return has this long to settle after the faults stop: 300 ticks for a node to restart, 50 for
+// a timeout and 140 for seven round trips, rounded up.
+pub const grace: Tick = 500
+
+pub table Violation | description: Str {
+  refunded_twice    | "was refunded twice"
+  wrong_amount      | "was refunded the wrong amount"
+  restocked_twice   | "was restocked twice"
+  restocked_damaged | "was restocked though damaged"
+  paid_and_undone   | "was both paid and undone"
+  half_done         | "was settled half done"
+  unsettled         | "didn't settle in time"
+}
+
+pub fn violations(item: Return, record: Record, faults_stop: Tick) -> List<Violation> {
+  times = times_done(record.actions)
+  Violation.all.filter(violation => match violation {
+    :refunded_twice => times.paid > 1
+    :wrong_amount => record.actions.any(action => {
+      action is :by_payment(:paid_out(amount)) and amount != item.amount
+    })
+    :restocked_twice => times.restocked > 1
+    :restocked_damaged => times.restocked > 0 and item.condition == :damaged
+    :paid_and_undone => times.paid > 0 and times.unstocked + times.sent_back > 0
+    :half_done => match record.stage {
+      some(:refunded) => times.paid == 0 or (item.condition == :fit and times.restocked == 0)
+      some(:undone(_)) => times.sent_back != 1 or times.restocked != times.unstocked
+      else => false
+    }
+    :unsettled => not (record.settled_at is some(tick) and tick <= faults_stop + grace)
+  })
+}
+
+type Times { paid: Int, restocked: Int, unstocked: Int, sent_back: Int }
+
+fn times_done(actions: [Action]) -> Times {
+  Times {
+    paid: actions.count(action => action is :by_payment(:paid_out(_))),
+    restocked: actions.count(action => action == :by_stock(:restocked)),
+    unstocked: actions.count(action => action == :by_stock(:unstocked)),
+    sent_back: actions.count(action => action == :by_inspection(:sent_item_back)),
+  }
+}
