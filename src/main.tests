@@ -1,0 +1,35 @@
+// These tests run the real main on a simulated machine.
+import server/scenarios { run_command }
+
+const all_well = "\nEvery return settled, and no rule was broken.\n"
+
+fn with_tool(scene: fn()) { scenarios.run(main, autostart: false, scene) }
+
+test "a run lists each return's ending, and repeats exactly" with scenarios {
+  with_tool(() => {
+    ran = run_command("--seed 5 --returns 3")
+    expect ran.exit_code == 0 and ran.stdout.ends_with(all_well)
+    expect ran.stdout.lines().count(line => line.contains(".") and line.starts_with("r")) == 3
+    expect ran == run_command("--seed 5 --returns 3")
+    expect ran != run_command("--seed 6 --returns 3")
+  })
+}
+
+test "the ends of the options' ranges work" with scenarios {
+  arguments = each(
+    "--returns 0",
+    "--faults-stop 0",
+    "--loss 100",
+    "--loss 0 --repeat 100 --delay 100",
+    "--seed 4294967295 --loss 0 --faults-stop 4294967295",
+  )
+  with_tool(() => { expect run_command(arguments).stdout.ends_with(all_well) })
+}
+
+test "a mistake on the command line exits with 2" with scenarios {
+  arguments = each("--loss 101", "--delay -1", "--returns -1", "--seed x", "--unknown")
+  with_tool(() => {
+    ran = run_command(arguments)
+    expect ran.exit_code == 2 and ran.stdout == ""
+  })
+}

@@ -1,0 +1,50 @@
+// What the command prints about a finished run.
+import unicode
+import ./audit
+import ./coordinator { Stage }
+import ./returns { Return }
+import ./simulation { Plan, Record }
+
+pub table describe_stage(stage: Stage) -> Str {
+  :inspecting             => "inspecting"
+  :restocking             => "restocking"
+  :refunding              => "refunding"
+  :undoing(_)             => "undoing"
+  :refunded               => "refunded"
+  :undone(:no_room)       => "undone: no room"
+  :undone(:card_declined) => "undone: card declined"
+}
+
+pub fn endings(items: [Return], records: [Record]) -> Text {
+  var rows: List<List<Text>> = [["return", "amount", "item", "attempts", "settled", "ending"]]
+  for index, item in items {
+    record = records[index]
+    rows.push([
+      item.name,
+      "{item.amount}",
+      item.condition.name,
+      "{record.actions.count(action => action is :by_payment(_))}",
+      if record.settled_at is some(tick) { "{tick}" } else { "never" },
+      if record.stage is some(stage) { describe_stage(stage) } else { "not opened" },
+    ])
+  }
+
+  unicode.format_table(rows, [:left, :right, :left, :right, :right])
+}
+
+// A line for each rule that the run broke.
+pub fn violations(plan: Plan, items: [Return], records: [Record]) -> List<Text> {
+  var lines = List<Text>()
+  for index, item in items {
+    for violation in audit.violations(item, records[index], plan.faults_stop) {
+      lines.push("seed {plan.seed}: {item.name} {violation.description}")
+    }
+  }
+
+  lines
+}
+
+pub fn verdict(violations: [Text]) -> Text {
+  if violations.is_empty() { return "Every return settled, and no rule was broken.\n" }
+  "RULES WERE BROKEN:\n{violations.join("\n")}\n"
+}
