@@ -27,9 +27,20 @@ test "the ends of the options' ranges work" with scenarios {
 }
 
 test "a mistake on the command line exits with 2" with scenarios {
-  arguments = each("--loss 101", "--delay -1", "--returns -1", "--seed x", "--unknown")
+  arguments =
+    each("--loss 101", "--delay -1", "--returns -1", "--seed x", "--follow r9", "--unknown")
   with_tool(() => {
     ran = run_command(arguments)
     expect ran.exit_code == 2 and ran.stdout == ""
+  })
+}
+
+test "a trace only adds lines, and following a return picks some of them" with scenarios {
+  with_tool(() => {
+    plain = run_command("--returns 2").stdout
+    traced = run_command("--returns 2 --trace").stdout
+    expect traced.ends_with(plain) and traced.count("SETTLED") == 2
+    expect run_command("--returns 2 --follow r2").stdout.lines()
+      == traced.lines().filter(line => not line.contains("  r1  "))
   })
 }
