@@ -8,10 +8,14 @@ import ./report
 import ./returns { Return }
 import ./simulation { Plan }
 import ./story
+import ./tally { Tally }
+
+type Runs = u32 where it >= 1
 
 // Simulates the refund of returned goods, over a faulty network and on nodes that crash.
 data Options {
   seed: u32 = 1,             // the same seed gives the same run
+  runs: Runs = 1,            // how many seeds to try, counting up from --seed
   returns: u32 = 8,          // how many returns to make up
   loss: Percent = 20,        // the chance that a message is lost
   repeat: Percent = 20,      // the chance that a message arrives twice
@@ -20,7 +24,7 @@ data Options {
   faults_stop: u32 = 2_000,  // the tick at which the faults stop
   trace: Bool,               // print every event
   follow: Text?,             // print the events of one return, and the crashes
-}
+} where runs == 1 or (not trace and follow is none), "--trace and --follow are for a single run"
 
 Options is cli.Cli {
   loss as "--loss PERCENT",
@@ -40,29 +44,38 @@ fn Options.shows(self, event: Event, items: [Return]) -> Bool {
   if event is :of_return(index, _) { items[index].name == name } else { true }
 }
 
-// Returns the rules that were broken.
-fn run(options: Options, print: fn([u8]) fails io.Error) -> List<Text> {
-  plan = options.plan(options.seed)
+// Runs one seed, and returns the rules that it broke.
+fn run_seed(
+  options: Options,
+  seed: Int,
+  edit tally: Tally,
+  print: fn([u8]) fails io.Error,
+) -> List<Text> {
+  plan = options.plan(seed)
   items = returns.generate(plan.seed, options.returns)
   if options.follow is some(name) and not items.any(item => item.name == name) {
     fail cli.invalid("refund-saga", "--follow: there's no return named {name}")
   }
 
   records = simulation.run(plan, items, (tick, event) => {
+    tally.observe(event)
     if options.shows(event, items) { print(story.line(tick, event, items)) }
   })
 
   if options.trace or options.follow is not none { print("\n") }
-  print(report.endings(items, records))
+  if options.runs == 1 { print("{report.endings(items, records)}\n") }
   report.violations(plan, items, records)
 }
 
 fn main() -> u8 {
   options = cli.read<Options>("refund-saga") catch e { return cli.report(e) }
-  var violations = List<Text>()
+  var violations = List<Text>(), tally = Tally()
   io.with_stdout(print => {
-    violations = run(options, print)
-    print("\n{report.verdict(violations)}")
+    for run in 0..options.runs {
+      violations.append(run_seed(options, Int(options.seed) + run, edit tally, print))
+    }
+
+    print("{tally.summary()}\n{report.verdict(violations)}")
   }) catch e {
     return match e {
       cli.Error(mistake) => cli.report(mistake)

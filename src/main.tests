@@ -27,8 +27,16 @@ test "the ends of the options' ranges work" with scenarios {
 }
 
 test "a mistake on the command line exits with 2" with scenarios {
-  arguments =
-    each("--loss 101", "--delay -1", "--returns -1", "--seed x", "--follow r9", "--unknown")
+  arguments = each(
+    "--loss 101",
+    "--delay -1",
+    "--returns -1",
+    "--seed x",
+    "--runs 0",
+    "--runs 2 --trace",
+    "--follow r9",
+    "--unknown",
+  )
   with_tool(() => {
     ran = run_command(arguments)
     expect ran.exit_code == 2 and ran.stdout == ""
@@ -42,5 +50,18 @@ test "a trace only adds lines, and following a return picks some of them" with s
     expect traced.ends_with(plain) and traced.count("SETTLED") == 2
     expect run_command("--returns 2 --follow r2").stdout.lines()
       == traced.lines().filter(line => not line.contains("  r1  "))
+  })
+}
+
+fn messages_sent(arguments: Str) -> Int {
+  output = run_command(arguments).stdout
+  line = output.lines().first_where(line => line.ends_with("messages sent")) else panic("no count")
+  line.trim().cut(' ').0.replace(",", "").to_int() else panic("the line starts with a number")
+}
+
+test "several runs are the runs of their seeds" with scenarios {
+  with_tool(() => {
+    expect messages_sent("--seed 7 --runs 2")
+      == messages_sent("--seed 7") + messages_sent("--seed 8")
   })
 }

@@ -1,0 +1,72 @@
+// Counts what happened in one run or many. A run that breaks no rule only means something if it
+// met the hard cases, so those are counted too.
+import unicode
+import ./events { Event, Step }
+import ./network
+
+pub table Count  | label: Str {
+  refunded       | "returns refunded"
+  undone         | "returns undone"
+  sent           | "messages sent"
+  lost           | "messages lost"
+  repeated       | "messages repeated"
+  delayed        | "messages delayed"
+  crashes        | "crashes"
+  unsent         | "crashes between saving and sending"
+  found_paid     | "refunds asked about that had been paid"
+  voided         | "attempts asked about that hadn't arrived, and were voided"
+  refused        | "late or repeated refund requests refused"
+  refused_undone | "of those, refused after the return was undone"
+}
+
+// As much of a return's past as the hard cases depend on.
+type Progress = open | paid | asked_after_paying | undone
+
+pub type Tally { counts: Map<Count, Int>, progress: Map<Size, Progress> }
+
+pub fn Tally.new() -> Tally { Tally { counts: Map(), progress: Map() } }
+
+pub fn Tally.of(self, count: Count) -> Int { @counts.get(count) else 0 }
+
+pub fn Tally.observe(edit self, event: Event) {
+  match event {
+    :of_return(index, step) => @observe_step(index, step)
+    :crashed(_) => @counts.increment(:crashes)
+    :restarted(_) | :faults_stopped => {}
+  }
+}
+
+fn Tally.observe_step(edit self, index: Size, step: Step) {
+  match step {
+    :opened => @progress[index] = :open
+    :sent(_, travel_times) => {
+      @counts.increment(:sent)
+      if travel_times.is_empty() { @counts.increment(:lost) }
+      if travel_times.size > 1 { @counts.increment(:repeated) }
+      if travel_times.any(network.is_delayed) { @counts.increment(:delayed) }
+    }
+    :unsent(_) => @counts.increment(:unsent)
+    :delivered(_, some(:by_payment(:paid_out(_)))) => @progress[index] = :paid
+    :delivered(_, some(:by_payment(:voided_attempt))) => @counts.increment(:voided)
+    :delivered(:request(:to_payment(:resolve(_))), none) => if @progress[index] == :paid {
+      @progress[index] = :asked_after_paying
+      @counts.increment(:found_paid)
+    }
+    :delivered(:request(:to_payment(:refund(_, _))), none) => {
+      @counts.increment(:refused)
+      if @progress[index] == :undone { @counts.increment(:refused_undone) }
+    }
+    :settled(:refunded) => @counts.increment(:refunded)
+    :settled(_) => {
+      @progress[index] = :undone
+      @counts.increment(:undone)
+    }
+    :delivered(_, _) | :missed(_) | :timed_out | :resumed => {}
+  }
+}
+
+pub fn Tally.summary(self) -> Text {
+  var rows = List<List<Text>>()
+  for count in Count.all { rows.push([@of(count).with_commas(), count.label]) }
+  unicode.format_table(rows, [:right])
+}

@@ -1,0 +1,25 @@
+import ./network { Faults }
+import ./returns { Return }
+import ./simulation { Plan }
+
+test "a healthy run meets no hard case" {
+  var tally = Tally()
+  items = [
+    Return { name: "lamp", amount: 25.00 },
+    Return { name: "rug", amount: 9.00, declines: 3 },
+  ]
+  _ = simulation.run(Plan { seed: 1, faults_stop: 0 }, items, (_, event) => tally.observe(event))
+  expect Count.all.map(count => tally.of(count)) == [1, 1, 6 + 14, 0, 0, 0, 0, 0, 0, 0, 0, 0]
+}
+
+test "stormy runs meet every hard case" {
+  var tally = Tally()
+  faults = Faults { loss: 20, repeat: 20, delay: 20 }
+  for seed in 1..=20 {
+    plan = Plan { seed, faults, crashes: 12, faults_stop: 2_000 }
+    _ = simulation.run(plan, returns.generate(seed, 8), (_, event) => tally.observe(event))
+  }
+
+  expect tally.of(:refunded) + tally.of(:undone) == 160
+  for count in Count.all { expect tally.of(count) > 0 }
+}
