@@ -1,7 +1,8 @@
 // The command that drives the simulation. It exits with 1 if a rule was broken, with 2 for a
-// mistake on the command line, and with 3 if output was lost.
+// mistake on the command line or in the file, and with 3 if output was lost.
 import cli
 import io
+import system
 import ./events { Event }
 import ./network { Faults, Percent }
 import ./report
@@ -14,9 +15,10 @@ type Runs = u32 where it >= 1
 
 // Simulates the refund of returned goods, over a faulty network and on nodes that crash.
 data Options {
+  file: cli.File?,           // a CSV file of returns, in place of made-up ones
   seed: u32 = 1,             // the same seed gives the same run
   runs: Runs = 1,            // how many seeds to try, counting up from --seed
-  returns: u32 = 8,          // how many returns to make up
+  returns: u32 = 8,          // how many returns to make up, if there's no FILE
   loss: Percent = 20,        // the chance that a message is lost
   repeat: Percent = 20,      // the chance that a message arrives twice
   delay: Percent = 20,       // the chance that a message is delayed
@@ -27,6 +29,7 @@ data Options {
 } where runs == 1 or (not trace and follow is none), "--trace and --follow are for a single run"
 
 Options is cli.Cli {
+  file as "FILE",
   loss as "--loss PERCENT",
   repeat as "--repeat PERCENT",
   delay as "--delay PERCENT",
@@ -44,15 +47,20 @@ fn Options.shows(self, event: Event, items: [Return]) -> Bool {
   if event is :of_return(index, _) { items[index].name == name } else { true }
 }
 
+fn read_returns(file: cli.File?) -> List<Return>? {
+  named = try file
+  returns.parse(io.read_text(named.path()))
+}
+
 // Runs one seed, and returns the rules that it broke.
 fn run_seed(
   options: Options,
   seed: Int,
+  items: [Return],
   edit tally: Tally,
   print: fn([u8]) fails io.Error,
 ) -> List<Text> {
   plan = options.plan(seed)
-  items = returns.generate(plan.seed, options.returns)
   if options.follow is some(name) and not items.any(item => item.name == name) {
     fail cli.invalid("refund-saga", "--follow: there's no return named {name}")
   }
@@ -69,10 +77,16 @@ fn run_seed(
 
 fn main() -> u8 {
   options = cli.read<Options>("refund-saga") catch e { return cli.report(e) }
+  listed = read_returns(options.file) catch e {
+    return io.report(2, "refund-saga: {system.unquoted_line("{e}")}")
+  }
+
   var violations = List<Text>(), tally = Tally()
   io.with_stdout(print => {
     for run in 0..options.runs {
-      violations.append(run_seed(options, Int(options.seed) + run, edit tally, print))
+      seed = Int(options.seed) + run
+      items = listed else returns.generate(seed, options.returns)
+      violations.append(run_seed(options, seed, items, edit tally, print))
     }
 
     print("{tally.summary()}\n{report.verdict(violations)}")

@@ -1,7 +1,9 @@
 // These tests run the real main on a simulated machine.
-import server/scenarios { run_command }
+import server/scenarios { run_command, write_file }
 
 const all_well = "\nEvery return settled, and no rule was broken.\n"
+
+const example: [u8] = embed "../examples/returns.csv"
 
 fn with_tool(scene: fn()) { scenarios.run(main, autostart: false, scene) }
 
@@ -36,6 +38,7 @@ test "a mistake on the command line exits with 2" with scenarios {
     "--runs 2 --trace",
     "--follow r9",
     "--unknown",
+    "missing.csv",
   )
   with_tool(() => {
     ran = run_command(arguments)
@@ -63,5 +66,27 @@ test "several runs are the runs of their seeds" with scenarios {
   with_tool(() => {
     expect messages_sent("--seed 7 --runs 2")
       == messages_sent("--seed 7") + messages_sent("--seed 8")
+  })
+}
+
+test "the example file's returns end the same way under any seed" with scenarios {
+  seed = each(1..4)
+  with_tool(() => {
+    write_file("returns.csv", example)
+    lines = run_command("returns.csv --seed {seed}").stdout.lines().map(line => "{line}")
+    expect lines[1].starts_with("lamp ") and lines[1].ends_with("refunded")
+    expect lines[2].starts_with("teapot ") and lines[2].ends_with("refunded")
+    expect lines[3].starts_with("boots ") and lines[3].ends_with("refunded")
+    expect lines[4].starts_with("sofa ") and lines[4].ends_with("undone: no room")
+    expect lines[5].starts_with("radio ") and lines[5].ends_with("undone: card declined")
+  })
+}
+
+test "a mistake in the file exits with 2, and says where it is" with scenarios {
+  with_tool(() => {
+    write_file("bad.csv", "name,amount,condition,shelf_full,declines\nlamp,0,fit,false,0\n")
+    ran = run_command("bad.csv")
+    expect ran.exit_code == 2 and ran.stdout == ""
+    expect ran.stderr.contains("line 2") and ran.stderr.contains("amount")
   })
 }

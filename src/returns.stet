@@ -1,17 +1,39 @@
 // The returns to simulate, and the facts about each that the nodes have to find out.
+import csv
+import error
 import random
 import ./cluster { Action, Outside }
 import ./inspection { Condition }
 import ./payment { Money }
 
+pub type Name = Text where is_name(it), "has to be printable, and can't be blank"
 pub type Price = Money where it > 0, "has to be more than 0"
 
 pub data Return {
-  name: Text,
+  name: Name,
   amount: Price,
   condition: Condition = :fit,
   shelf_full: Bool = false,  // The shelf is full when the stock node first looks.
   declines: Size = 0,        // The card declines this many refunds, and then works.
+}
+
+Return is csv.Csv
+
+fn is_name(text: Str) -> Bool {
+  not text.is_blank() and not text.chars.any(char => char.is_unsafe_to_print())
+}
+
+// Reads CSV with a column for each field of Return. Names have to differ, since two rows with one
+// name would be refunded as two returns.
+pub fn parse(text: Str) -> List<Return> {
+  items = csv.decode<Return>(text, ',')
+  var names = Set<Text>()
+  for item in items {
+    if names.has(item.name) { fail error.other("two returns are named {item.name}") }
+    names.add(item.name)
+  }
+
+  items
 }
 
 // A full shelf and a declining card both recover. That's the worst case for a late request, which
