@@ -1,5 +1,27 @@
 #!/bin/sh
-# Tests the built program, $PROGRAM. It runs in an empty folder.
+# Runs the built program, $PROGRAM, at sizes that the other tests can't. It starts in an empty
+# folder. The program exits with 1 if its audit finds a broken rule.
 set -e
 
-"$PROGRAM"
+passes() {
+  "$PROGRAM" "$@" > out || { echo "failed: $*"; tail -n 5 out; exit 1; }
+  grep -q 'no rule was broken' out
+}
+
+# Many seeds, which between them have to meet every hard case.
+passes --runs 10000
+if grep '^ *0  ' out; then echo "no run met that case"; exit 1; fi
+
+# Each kind of fault at its worst.
+passes --runs 500 --loss 100
+passes --runs 500 --loss 90 --faults-stop 20000
+passes --runs 500 --loss 0 --repeat 100 --delay 100
+passes --runs 500 --crashes 1000
+
+# Many returns at once.
+passes --returns 50000
+
+# Two processes tell the same story.
+"$PROGRAM" --seed 42 --returns 100 --trace > first
+"$PROGRAM" --seed 42 --returns 100 --trace > second
+cmp first second
