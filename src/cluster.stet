@@ -108,10 +108,18 @@ spec fn is_closed_unpaid(status: payment.Status, attempt: Int) -> Bool {
 }
 
 // The coordinator has saved a new return, and hasn't sent anything yet.
-pub fn Cluster.new(amount: Money) -> Cluster { Cluster { saga: Saga(amount) } }
+pub fn Cluster.new(amount: Money) -> Cluster {
+  claim result.saga.amount == amount and result.actions.is_empty()
+
+  Cluster { saga: Saga(amount) }
+}
 
 // The coordinator has no answer to wait for: the saga is new, or its timer ran out or was lost.
 pub fn Cluster.remind(edit self) -> MessageId? {
+  // A timeout or a restart changes nothing that's saved, and does nothing but send.
+  claim self == Cluster { ..old self, sent: @sent }
+  claim @sent.size >= old @sent.size and @sent[..old @sent.size] == old @sent
+
   request = try @saga.reminder()
   @sent.push(:request(request))
   @sent.size - 1

@@ -34,6 +34,7 @@ pub fn Saga.is_settled(self) -> Bool { @stage is :refunded | :undone(_) }
 // silence settles nothing. Other requests are safe to repeat, but a refund is only asked about.
 pub fn Saga.reminder(self) -> Request? {
   claim result is not some(:to_payment(:refund(_, _)))
+  claim if @stage == :refunding { result == :to_payment(:resolve(@attempt)) }
 
   match @stage {
     :inspecting => :to_inspection(:inspect)
