@@ -21,3 +21,18 @@
 5. A return ends all done or all undone: the shopper has the money or the item, and never both.
 6. Every return settles once the faults stop.
 7. The same seed and options give the same run.
+
+## Other rules
+- A voided attempt doesn't count as a decline, and is retried without limit.
+- An undone return stays undone, even if the shelf or the card recovers. Nothing is sold while a
+  return is open, so a shelved item is always there to take off again.
+- A message takes 1 to 10 ticks, or up to 600 if it's delayed. The coordinator times out after 50,
+  and a crashed node is down for up to 300.
+- Returns come in at random during the first half of the faults. One that finds the coordinator
+  down is offered again every 50 ticks.
+- About half of the crashes wait for the node's next message, and strike after it has saved and
+  before it sends. A crash that's aimed at a node that's already down or waiting to crash adds
+  nothing, and one that's still waiting when the faults stop is called off.
+- In a file, every column is needed, names are unique and printable, and an amount is more than 0,
+  in whole cents. One bad row refuses the whole file. With a file, `--returns` is ignored.
+- `--runs` above 1 prints only the totals and any broken rules, each with the seed that repeats it.

@@ -1,3 +1,74 @@
 # Returned goods refund saga
 
-Simulated nodes inspect, restock and refund returned goods. SPEC.md says what's being built.
+A coordinator has each returned item inspected, restocked if it's fit to sell, and refunded. If a
+step definitely fails, it undoes the earlier ones. The four nodes run on a simulated network that
+loses, delays and repeats messages while they crash and restart. A seed repeats a run exactly.
+
+## Running it
+
+    stet build                                  # writes tmp/main
+    tmp/main                                    # eight made-up returns
+    tmp/main --runs 10000                       # many seeds, and the hard cases that they met
+    tmp/main --loss 60 --crashes 40 --trace     # every event of a worse storm
+    tmp/main examples/returns.csv --seed 207 --follow radio
+
+The last one tells how a delayed refund arrives after its return was undone, when the card would
+take it. These are some of its lines:
+
+     30  radio     coordinator sends "refund #1 of 45.00" (delayed until 509)
+     89  radio     payment gets "how did #1 end?" and voids the attempt
+    207  radio     payment gets "refund #4 of 45.00" and the card declines
+    223  radio     stock gets "unstock" and takes the item off the shelf
+    356  radio     SETTLED, undone: card declined
+    509  radio     payment gets "refund #1 of 45.00" and REFUSES it: that attempt is closed
+
+`--help` lists the options. A file of returns has the columns of examples/returns.csv: `condition`
+is fit or damaged, `shelf_full` says that there's no room at first, and `declines` is how many
+refunds the card turns down before it works. The exit code is 0 if every rule held, 1 if one was
+broken, 2 for a mistake in the options or the file, and 3 if output was lost.
+
+## How it works
+
+| Node | Step | Compensation | What it saves |
+|-|-|-|-|
+| inspection | find the item fit or damaged | send it back to the shopper | its first finding, or that the item has gone back |
+| stock | shelve a fit item | take it off the shelf | shelved, no room or withdrawn |
+| payment | pay a numbered attempt | none, as it's last | its latest attempt, and how that ended |
+| coordinator | | | the amount, the stage, the compensations, the attempt and the declines |
+
+Each node saves before it sends, and a request is answered with what's saved, so a repeat does no
+harm. The coordinator sends each attempt at a refund once. After a timeout or a restart it only
+asks how that attempt ended. If the payment node hasn't seen the attempt, it voids it before it
+answers, so "not paid" stays true when the request turns up. Only that answer, or a decline, lets
+the coordinator go on to a new attempt or to undoing the return.
+
+The nodes' rules are in src/coordinator.stet, inspection.stet, stock.stet and payment.stet.
+src/cluster.stet joins them and states the claims, and src/simulation.stet drives it.
+
+## What's proved
+
+These hold for each return, in the code that the simulation runs, for any order, loss or repetition
+of its messages, any timeouts, and any answers from the inspector, the shelf and the card. They
+take a node's action and its saving to be one write. A crash is then a lost message, and a restart
+a timeout.
+
+- It's refunded at most once, and only for the amount that it was opened with.
+- Its item is restocked at most once, and never if it was found damaged.
+- Once its undoing has begun, it hasn't paid out and never will.
+- While a refund is uncertain, the coordinator only asks about it, and only the payment node's
+  answer about that attempt moves it on. No retry or compensation is sent until every earlier
+  attempt is closed and unpaid.
+- If it ends refunded, the money was paid and the store kept the item, on the shelf if it's fit. If
+  it ends undone, the item is off the shelf and back with the shopper, and the shelf really had no
+  room or the card really declined three times.
+- From any state that faults can leave it in, one timeout and at most seven round trips settle it,
+  if no other message of that return arrives in between.
+
+## What's only tested or checked
+
+- Every return settles within 500 ticks of the faults' stopping, with late messages still arriving
+  and nodes still restarting. That's checked on every run, by an audit that also compares each
+  payment and restocking with the return as it was given.
+- Faults change no ending: tests compare each one with what a clerk would do by hand.
+- The simulator itself is only tested: its timers, crashes and restarts, keeping returns apart, and
+  that a seed repeats. So are reading the file and all that's printed.
