@@ -1,3 +1,5 @@
+import ./messages { Message }
+
 const stormy = Plan {
   seed: 1,
   faults: Faults { loss: 20, repeat: 20, delay: 20 },
@@ -47,6 +49,46 @@ test "whatever the faults, each return ends as it would by hand" (
   faults_stop: ShortTime,
 ) {
   expect_same_as_by_hand(Plan { seed, faults, crashes, faults_stop }, returns.generate(seed, 12))
+}
+
+// A copy of a message that's on its way, with its return and the tick at which it should arrive.
+data Due { at: Tick, index: Size, message: Message }
+
+fn expect_arrivals_as_planned(plan: Plan) {
+  var on_the_way = List<Due>()
+  for (tick, event) in history(plan, returns.generate(plan.seed, 6)) {
+    match event {
+      :of_return(index, :sent(message, travel_times)) => for time in travel_times {
+        on_the_way.push(Due { at: tick + time, index, message })
+      }
+      :of_return(index, :delivered(message, _) | :missed(message)) => {
+        arrival = Due { at: tick, index, message }
+        expect on_the_way.has(arrival)
+        _ = on_the_way.swap_remove(on_the_way.find(arrival) else panic("it was just found"))
+      }
+      else => {}
+    }
+  }
+
+  expect on_the_way == []
+}
+
+test "each copy of a message arrives once, at its planned tick, and nothing else arrives" (
+  seed: Int,
+  faults: Faults,
+  crashes: u8,
+  faults_stop: ShortTime,
+) {
+  expect_arrivals_as_planned(Plan { seed, faults, crashes, faults_stop })
+}
+
+test "copies arrive as planned in a storm, and when they outlast their return" {
+  expect_arrivals_as_planned(stormy)
+  expect_arrivals_as_planned(Plan {
+    seed: 1,
+    faults: Faults { repeat: 100, delay: 100 },
+    faults_stop: 10,
+  })
 }
 
 test "returns that wait out a dead network settle when it's back" {
