@@ -139,6 +139,53 @@ test "a node that's down neither hears nor speaks, and none crashes once the fau
   expect down.is_empty()
 }
 
+test "the coordinator times out 50 ticks after its latest request, unless it settles or crashes" (
+  seed: Int,
+) {
+  var timers = Map<Size, Tick>()
+  for (tick, event) in history(Plan { ..stormy, seed }, returns.generate(seed, 6)) {
+    expect timers.all((_, at) => at >= tick)
+    match event {
+      :of_return(index, :sent(:request(_), _)) => timers[index] = tick + 50
+      :of_return(index, :timed_out) => expect timers.swap_remove(index) == tick
+      :of_return(index, :settled(_)) => _ = timers.swap_remove(index)
+      :crashed(:coordinator) => timers.clear()
+      else => {}
+    }
+  }
+
+  expect timers.is_empty()
+}
+
+test "every node crashes, both while idle and before it sends, and is back within 300 ticks" {
+  plan = Plan { ..stormy, crashes: 400, faults_stop: 60_000 }
+  seen = history(plan, returns.generate(1, 200))
+  var crashed_at = Map<Node, Tick>(), kinds = Set<(Node, Bool)>()
+  for at, (tick, event) in seen {
+    if event is :restarted(node) { expect 1 <= tick - crashed_at[node] <= 300 }
+    :crashed(node) = event else continue
+    crashed_at[node] = tick
+    kinds.add((node, at > 0 and seen[at - 1].1 is :of_return(_, :unsent(_))))
+  }
+
+  expect kinds.size == 4 * 2
+}
+
+test "returns come in throughout the first half of the faults" {
+  seen = history(Plan { seed: 1, faults_stop: 10 }, returns.generate(1, 100))
+  opened = seen.filter(((_, event)) => event is :of_return(_, :opened))
+  expect opened.size == 100
+  expect Set.of(opened.map(((tick, _)) => tick)) == Set.of([0, 1, 2, 3, 4, 5])
+}
+
+test "no message is lost, repeated or delayed once the faults stop" (seed: Int, faults: Faults) {
+  for (tick, event) in history(Plan { seed, faults, faults_stop: 20 }, returns.generate(seed, 6)) {
+    if tick >= 20 and event is :of_return(_, :sent(_, travel_times)) {
+      expect travel_times is [time] and 1 <= time <= 10
+    }
+  }
+}
+
 // This reads only what the coordinator sent and was told, as someone watching its cable would.
 test "nothing is retried or reversed until the payment node has said how the refund ended" (
   seed: Int,
