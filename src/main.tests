@@ -56,10 +56,42 @@ test "a trace only adds lines, and following a return picks some of them" with s
   })
 }
 
-fn messages_sent(arguments: Str) -> Int {
-  output = run_command(arguments).stdout
-  line = output.lines().first_where(line => line.ends_with("messages sent")) else panic("no count")
+fn total(output: Str, label: Str) -> Int {
+  line = output.lines().first_where(line => line.ends_with("  {label}")) else panic("no count")
   line.trim().cut(' ').0.replace(",", "").to_int() else panic("the line starts with a number")
+}
+
+fn messages_sent(arguments: Str) -> Int { total(run_command(arguments).stdout, "messages sent") }
+
+test "each fault option causes its own fault, and no other" with scenarios {
+  faults = [
+    ("--loss", "messages lost"),
+    ("--repeat", "messages repeated"),
+    ("--delay", "messages delayed"),
+    ("--crashes", "crashes"),
+  ]
+  chosen = each(0..4)
+  arguments = List.filled_by(4, at => "{faults[at].0} {if at == chosen { 50 } else { 0 }}")
+  with_tool(() => {
+    output = run_command(arguments.join(" ")).stdout
+    for at, (_, label) in faults { expect (total(output, label) > 0) == (at == chosen) }
+  })
+}
+
+fn trace_of(plan: Plan, count: Size) -> Text {
+  items = returns.generate(plan.seed, count)
+  var lines = ""
+  _ = simulation.run(plan, items, (tick, event) => lines.add(story.line(tick, event, items)))
+  lines
+}
+
+test "every option reaches the simulation as it was given" with scenarios {
+  arguments = "--seed 9 --returns 3 --loss 15 --repeat 35 --delay 55 --crashes 5 --faults-stop 700"
+  faults = Faults { loss: 15, repeat: 35, delay: 55 }
+  expected = trace_of(Plan { seed: 9, faults, crashes: 5, faults_stop: 700 }, 3)
+  with_tool(() => {
+    expect run_command("{arguments} --trace").stdout.starts_with("{expected}\n")
+  })
 }
 
 test "several runs are the runs of their seeds" with scenarios {

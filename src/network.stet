@@ -18,6 +18,19 @@ pub fn is_delayed(travel_time: Tick) -> Bool { travel_time > max_latency }
 
 // How long each copy of a message takes to arrive. A lost message has no copies.
 pub fn Faults.travel_times(self, edit rng: Rng) -> List<Tick> {
+  // Each fault never happens at a chance of 0, and always does at 100, whatever the others are.
+  claim if @loss == 0 { not result.is_empty() }
+  claim if @loss == 100 { result.is_empty() }
+  claim result.size <= if @repeat == 0 { 1 } else { 2 }
+  claim if @repeat == 100 { result.size != 1 }
+  claim every time in result {
+    1 <= time <= if @delay == 0 { 10 } else { 600 }
+  }
+
+  claim every time in result {
+    if @delay == 100 { time > 10 }
+  }
+
   var times = List<Tick>()
   if happens(@loss, edit rng) { return times }
   times.push(@travel_time(edit rng))

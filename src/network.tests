@@ -19,3 +19,14 @@ test "about as many messages are lost as were asked for" {
 
   expect 2_850 <= lost <= 3_150
 }
+
+test "repeats and delays each happen at their own chance" {
+  var rng = random.new(1), times = List<Tick>()
+  for _ in 0..10_000 {
+    times.append(Faults { repeat: 25, delay: 60 }.travel_times(edit rng))
+  }
+
+  // That's 12,500 copies and 7,500 delays, give or take three standard deviations.
+  expect 12_370 <= times.size <= 12_630
+  expect 7_320 <= times.count(time => time > 10) <= 7_680
+}
