@@ -4,10 +4,10 @@ import cli
 import io
 import system
 import ./events { Event }
-import ./network { Faults, Percent }
+import ./network { Faults, Percent, Tick }
 import ./report
 import ./returns { Return }
-import ./simulation { Plan }
+import ./simulation { Plan, Record }
 import ./story
 import ./tally { Tally }
 
@@ -58,6 +58,7 @@ fn run_seed(
   seed: Int,
   items: [Return],
   edit tally: Tally,
+  simulate: fn(Plan, [Return], fn(Tick, Event) fails io.Error) -> List<Record> fails io.Error,
   print: fn([u8]) fails io.Error,
 ) -> List<Text> {
   plan = options.plan(seed)
@@ -65,7 +66,7 @@ fn run_seed(
     fail cli.invalid("refund-saga", "--follow: there's no return named {name}")
   }
 
-  records = simulation.run(plan, items, (tick, event) => {
+  records = simulate(plan, items, (tick, event) => {
     tally.observe(event)
     if options.shows(event, items) { print(story.line(tick, event, items)) }
   })
@@ -75,7 +76,10 @@ fn run_seed(
   report.violations(plan, items, records)
 }
 
-fn main() -> u8 {
+// The real nodes never break a rule, so tests pass a `simulate` that forges a run which does.
+fn run_tool(
+  simulate: fn(Plan, [Return], fn(Tick, Event) fails io.Error) -> List<Record> fails io.Error,
+) -> u8 {
   options = cli.read<Options>("refund-saga") catch e { return cli.report(e) }
   listed = read_returns(options.file) catch e {
     return io.report(2, "refund-saga: {system.unquoted_line("{e}")}")
@@ -86,7 +90,7 @@ fn main() -> u8 {
     for run in 0..options.runs {
       seed = Int(options.seed) + run
       items = listed else returns.generate(seed, options.returns)
-      violations.append(run_seed(options, seed, items, edit tally, print))
+      violations.append(run_seed(options, seed, items, edit tally, simulate, print))
     }
 
     print("{tally.summary()}\n{report.verdict(violations)}")
@@ -99,3 +103,5 @@ fn main() -> u8 {
 
   if violations.is_empty() { 0 } else { 1 }
 }
+
+fn main() -> u8 { run_tool(simulation.run) }

@@ -122,3 +122,43 @@ test "a mistake in the file exits with 2, and says where it is" with scenarios {
     expect ran.stderr.contains("line 2") and ran.stderr.contains("amount")
   })
 }
+
+// The real simulation, except that seed 3 restocks its first return again, and seed 5 never settles
+// its last.
+fn forged_run(
+  plan: Plan,
+  items: [Return],
+  observe: fn(Tick, Event) fails io.Error,
+) -> List<Record> {
+  var records = simulation.run(plan, items, observe)
+  if plan.seed == 3 { records[0].actions.push(:by_stock(:restocked)) }
+  if plan.seed == 5 { records[items.size - 1].settled_at = none }
+  records
+}
+
+fn with_forged_runs(scene: fn()) {
+  scenarios.run(() => run_tool(forged_run), autostart: false, files: [("in.csv", example)], scene)
+}
+
+test "a rule that any seed broke is reported, and the exit code is 1" with scenarios {
+  third = "seed 3: lamp was restocked twice\n"
+  fifth = "seed 5: radio didn't settle in time\n"
+  (arguments, broken): (Str, Text) = each(
+    ("--seed 3", third),
+    ("--seed 3 --runs 2", third),
+    ("--seed 2 --runs 2", third),
+    ("--runs 6", third + fifth),
+  )
+  with_forged_runs(() => {
+    ran = run_command("in.csv {arguments}")
+    expect ran.exit_code == 1 and ran.stdout.ends_with("\nRULES WERE BROKEN:\n{broken}")
+    expect not ran.stdout.contains(all_well)
+  })
+}
+
+test "only the seeds that were asked for are run" with scenarios {
+  with_forged_runs(() => {
+    ran = run_command("in.csv {each("--runs 2", "--seed 4", "--seed 6 --runs 2")}")
+    expect ran.exit_code == 0 and ran.stdout.ends_with(all_well)
+  })
+}

@@ -21,6 +21,13 @@ passes --runs 500 --crashes 1000
 # Many returns at once.
 passes --returns 50000
 
+# Output that's lost isn't a success.
+if [ -w /dev/full ]; then
+  code=0
+  "$PROGRAM" > /dev/full 2> err || code=$?
+  [ "$code" = 3 ] || { echo "lost output exited with $code"; exit 1; }
+fi
+
 # Two processes tell the same story.
 "$PROGRAM" --seed 42 --returns 100 --trace > first
 "$PROGRAM" --seed 42 --returns 100 --trace > second
