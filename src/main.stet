@@ -76,25 +76,53 @@ fn run_seed(
   report.violations(plan, items, records)
 }
 
+spec fn has_passed_audits(count: Int) -> Bool {
+  report.violations.calls.size == count
+    and every report.violations returned broken { broken.is_empty() }
+}
+
+// Runs every seed, and returns the rules that they broke.
+fn run_seeds(
+  options: Options,
+  listed: List<Return>?,
+  simulate: fn(Plan, [Return], fn(Tick, Event) fails io.Error) -> List<Record> fails io.Error,
+  print: fn([u8]) fails io.Error,
+) -> List<Text> {
+  // An empty result means that there was an audit for each seed, and that none found anything.
+  claim if succeeds and result.is_empty() { has_passed_audits(options.runs) } except [
+    simulate,
+    print,
+  ]
+
+  var violations = List<Text>(), tally = Tally()
+  for run in 0..options.runs {
+    invariant if violations.is_empty() { has_passed_audits(run) }
+
+    seed = Int(options.seed) + run
+    items = listed else returns.generate(seed, options.returns)
+    violations.append(run_seed(options, seed, items, edit tally, simulate, print))
+  }
+
+  print("{tally.summary()}\n{report.verdict(violations)}")
+  violations
+}
+
 // The real nodes never break a rule, so tests pass a `simulate` that forges a run which does.
 fn run_tool(
   simulate: fn(Plan, [Return], fn(Tick, Event) fails io.Error) -> List<Record> fails io.Error,
 ) -> u8 {
+  // Once the seeds have been run, the exit code is 0 only if no rule was broken.
+  claim if result == 0 {
+    not run_seeds called or (last run_seeds returned broken and broken.is_empty())
+  } except [simulate]
+
   options = cli.read<Options>("refund-saga") catch e { return cli.report(e) }
   listed = read_returns(options.file) catch e {
     return io.report(2, "refund-saga: {system.unquoted_line("{e}")}")
   }
 
-  var violations = List<Text>(), tally = Tally()
-  io.with_stdout(print => {
-    for run in 0..options.runs {
-      seed = Int(options.seed) + run
-      items = listed else returns.generate(seed, options.returns)
-      violations.append(run_seed(options, seed, items, edit tally, simulate, print))
-    }
-
-    print("{tally.summary()}\n{report.verdict(violations)}")
-  }) catch e {
+  var violations = List<Text>()
+  io.with_stdout(print => { violations = run_seeds(options, listed, simulate, print) }) catch e {
     return match e {
       cli.Error(mistake) => cli.report(mistake)
       io.Error(reason) => io.report(3, "refund-saga: output was lost: {reason}")
