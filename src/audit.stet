@@ -1,5 +1,7 @@
-// Checks what was done with a return against the item itself. It shares no code with the nodes.
+// Checks what was done with a return against the item itself, and what the coordinator sent against
+// what it had been told. It shares no code with the nodes.
 import ./cluster { Action }
+import ./events { Step }
 import ./network { Tick }
 import ./returns { Return }
 import ./simulation { Record }
@@ -14,11 +16,35 @@ pub table Violation | description: Str {
   restocked_twice   | "was restocked twice"
   restocked_damaged | "was restocked though damaged"
   paid_and_undone   | "was both paid and undone"
+  acted_in_doubt    | "was retried, reversed or settled while its refund was uncertain"
   half_done         | "was settled half done"
   unsettled         | "didn't settle in time"
 }
 
-pub fn violations(item: Return, record: Record, faults_stop: Tick) -> List<Violation> {
+// How the coordinator has treated one return's refund. An ending can't show that, since a blind
+// retry often ends well, so this follows the messages that leave and reach the coordinator.
+pub type Conduct = sure | in_doubt(attempt: Int) | acted_in_doubt
+
+pub fn Conduct.observe(edit self, step: Step) {
+  self = match (self, step) {
+    // A coordinator that crashes as it sends can't know whether the request left.
+    (:sure, :sent(message, _) | :unsent(message))
+      if message is :request(:to_payment(:refund(attempt, _))) => :in_doubt(attempt)
+    (:in_doubt(attempt), :sent(:request(request), _) | :unsent(:request(request)))
+      if request != :to_payment(:resolve(attempt)) => :acted_in_doubt
+    (:in_doubt(_), :settled(_)) => :acted_in_doubt
+    (:in_doubt(attempt), :delivered(:reply(:from_payment(status)), _))
+      if status.attempt == attempt => :sure
+    else => self
+  }
+}
+
+pub fn violations(
+  item: Return,
+  record: Record,
+  conduct: Conduct,
+  faults_stop: Tick,
+) -> List<Violation> {
   times = times_done(record.actions)
   Violation.all.filter(violation => match violation {
     :refunded_twice => times.paid > 1
@@ -28,6 +54,7 @@ pub fn violations(item: Return, record: Record, faults_stop: Tick) -> List<Viola
     :restocked_twice => times.restocked > 1
     :restocked_damaged => times.restocked > 0 and item.condition == :damaged
     :paid_and_undone => times.paid > 0 and times.unstocked + times.sent_back > 0
+    :acted_in_doubt => conduct == :acted_in_doubt
     :half_done => match record.stage {
       some(:refunded) => times.paid == 0 or (item.condition == :fit and times.restocked == 0)
       some(:undone(_)) => times.sent_back != 1 or times.restocked != times.unstocked

@@ -1,5 +1,7 @@
 // The nodes never break a rule, so these records are forged.
 import ./coordinator { Stage }
+import ./messages { Message }
+import ./payment
 
 const lamp = Return { name: "lamp", amount: 25.00 }
 const paid = Action.by_payment(:paid_out(25.00))
@@ -9,7 +11,7 @@ const sent_back = Action.by_inspection(:sent_item_back)
 const undone = Stage.undone(:card_declined)
 
 fn audit(item: Return, stage: Stage, actions: [Action]) -> List<Violation> {
-  violations(item, Record { stage, settled_at: 100, actions }, 1_000)
+  violations(item, Record { stage, settled_at: 100, actions }, :sure, 1_000)
 }
 
 test "sound endings pass" {
@@ -31,7 +33,63 @@ test "each harm is caught" {
 
 test "a return has 500 ticks to settle after the faults stop" {
   record = Record { stage: :refunded, settled_at: 1_500, actions: [restocked, paid] }
-  expect violations(lamp, record, 1_000) == []
-  expect violations(lamp, record, 999) == [:unsettled]
-  expect violations(lamp, Record {}, 1_000) == [:unsettled]
+  expect violations(lamp, record, :sure, 1_000) == []
+  expect violations(lamp, record, :sure, 999) == [:unsettled]
+  expect violations(lamp, Record {}, :sure, 1_000) == [:unsettled]
+}
+
+fn refund(attempt: Int) -> Message { :request(:to_payment(:refund(attempt, 25.00))) }
+fn question(attempt: Int) -> Message { :request(:to_payment(:resolve(attempt))) }
+
+fn declined(attempt: Int) -> Message {
+  :reply(:from_payment(payment.Status { attempt, outcome: :declined }))
+}
+
+// Audits a return that ended well, after these steps.
+fn audit_steps(steps: [Step]) -> List<Violation> {
+  var conduct = Conduct.sure
+  for step in steps { conduct.observe(step) }
+  record = Record { stage: :refunded, settled_at: 100, actions: [restocked, paid] }
+  violations(lamp, record, conduct, 1_000)
+}
+
+// The ways of going on from a second attempt at the refund.
+fn moves() -> List<Step> {
+  [
+    :sent(refund(2), [5]),
+    :sent(refund(3), []),
+    :unsent(refund(3)),
+    :sent(:request(:to_stock(:unstock)), [5]),
+    :sent(:request(:to_inspection(:send_back)), [5]),
+    :settled(:refunded),
+    :settled(undone),
+  ]
+}
+
+test "the coordinator may ask about a refund, and go on once it's answered" {
+  expect audit_steps([
+    :sent(refund(2), []),
+    :timed_out,
+    :unsent(question(2)),
+    :resumed,
+    :sent(question(2), [5]),
+    :sent(declined(2), [5]),
+    :delivered(declined(2), none),
+    each(moves()),
+  ]) == []
+}
+
+test "going on without the payment node's answer is caught, though the return ends well" {
+  submitted = each(Step.sent(refund(2), [5]), :sent(refund(2), []), :unsent(refund(2)))
+  no_answer = each(
+    Step.timed_out,
+    :resumed,
+    :delivered(refund(2), :by_payment(:card_declined)),
+    :sent(declined(2), []),
+    :missed(declined(2)),
+    :delivered(declined(1), none),
+    :delivered(:reply(:from_stock(:shelved)), none),
+  )
+  too_late = Step.delivered(declined(2), none)
+  expect audit_steps([submitted, no_answer, each(moves()), too_late]) == [:acted_in_doubt]
 }

@@ -3,6 +3,7 @@
 import cli
 import io
 import system
+import ./audit { Conduct }
 import ./events { Event }
 import ./network { Faults, Percent, Tick }
 import ./report
@@ -66,14 +67,16 @@ fn run_seed(
     fail cli.invalid("refund-saga", "--follow: there's no return named {name}")
   }
 
+  var conducts = List.filled(items.size, Conduct.sure)
   records = simulate(plan, items, (tick, event) => {
+    if event is :of_return(index, step) { conducts[index].observe(step) }
     tally.observe(event)
     if options.shows(event, items) { print(story.line(tick, event, items)) }
   })
 
   if options.trace or options.follow is not none { print("\n") }
   if options.runs == 1 { print("{report.endings(items, records)}\n") }
-  report.violations(plan, items, records)
+  report.violations(plan, items, records, conducts)
 }
 
 spec fn has_passed_audits(count: Int) -> Bool {

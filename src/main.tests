@@ -123,14 +123,18 @@ test "a mistake in the file exits with 2, and says where it is" with scenarios {
   })
 }
 
-// The real simulation, except that seed 3 restocks its first return again, and seed 5 never settles
-// its last.
+// The real simulation, except that seed 3 restocks its first return again, seed 5 never settles its
+// last, and under seed 9 the payment node's answers about the second aren't seen to arrive.
 fn forged_run(
   plan: Plan,
   items: [Return],
   observe: fn(Tick, Event) fails io.Error,
 ) -> List<Record> {
-  var records = simulation.run(plan, items, observe)
+  var records = simulation.run(plan, items, (tick, event) => {
+    is_hidden = plan.seed == 9 and event is :of_return(1, :delivered(:reply(:from_payment(_)), _))
+    if not is_hidden { observe(tick, event) }
+  })
+
   if plan.seed == 3 { records[0].actions.push(:by_stock(:restocked)) }
   if plan.seed == 5 { records[items.size - 1].settled_at = none }
   records
@@ -143,11 +147,13 @@ fn with_forged_runs(scene: fn()) {
 test "a rule that any seed broke is reported, and the exit code is 1" with scenarios {
   third = "seed 3: lamp was restocked twice\n"
   fifth = "seed 5: radio didn't settle in time\n"
+  ninth = "seed 9: teapot was retried, reversed or settled while its refund was uncertain\n"
   (arguments, broken): (Str, Text) = each(
     ("--seed 3", third),
     ("--seed 3 --runs 2", third),
     ("--seed 2 --runs 2", third),
     ("--runs 6", third + fifth),
+    ("--seed 9 --runs 2", ninth),
   )
   with_forged_runs(() => {
     ran = run_command("in.csv {arguments}")

@@ -1,6 +1,6 @@
 // What the command prints about a finished run.
 import unicode
-import ./audit
+import ./audit { Conduct }
 import ./coordinator { Stage }
 import ./returns { Return }
 import ./simulation { Plan, Record }
@@ -33,10 +33,15 @@ pub fn endings(items: [Return], records: [Record]) -> Text {
 }
 
 // A line for each rule that the run broke.
-pub fn violations(plan: Plan, items: [Return], records: [Record]) -> List<Text> {
+pub fn violations(
+  plan: Plan,
+  items: [Return],
+  records: [Record],
+  conducts: [Conduct],
+) -> List<Text> {
   var lines = List<Text>()
   for index, item in items {
-    for violation in audit.violations(item, records[index], plan.faults_stop) {
+    for violation in audit.violations(item, records[index], conducts[index], plan.faults_stop) {
       lines.push("seed {plan.seed}: {item.name} {violation.description}")
     }
   }
