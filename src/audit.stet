@@ -60,7 +60,8 @@ pub fn violations(
       some(:undone(_)) => times.sent_back != 1 or times.restocked != times.unstocked
       else => false
     }
-    :unsettled => not (record.settled_at is some(tick) and tick <= faults_stop + grace)
+    :unsettled => record.stage is not some(:refunded | :undone(_))
+      or not (record.settled_at is some(tick) and tick <= faults_stop + grace)
   })
 }
 

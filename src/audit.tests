@@ -38,6 +38,10 @@ test "a return has 500 ticks to settle after the faults stop" {
   expect violations(lamp, Record {}, :sure, 1_000) == [:unsettled]
 }
 
+test "a return that settled and was then opened again hasn't settled" {
+  expect audit(lamp, each(Stage.refunding, :undoing(:no_room)), [restocked]) == [:unsettled]
+}
+
 fn refund(attempt: Int) -> Message { :request(:to_payment(:refund(attempt, 25.00))) }
 fn question(attempt: Int) -> Message { :request(:to_payment(:resolve(attempt))) }
 

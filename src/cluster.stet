@@ -107,6 +107,17 @@ spec fn is_closed_unpaid(status: payment.Status, attempt: Int) -> Bool {
   attempt < status.attempt or (attempt == status.attempt and status.outcome != :paid)
 }
 
+spec fn is_true_to(action: Action, outside: Outside) -> Bool {
+  match action {
+    :by_inspection(:found(condition)) => condition == outside.condition
+    :by_stock(:restocked) => outside.has_room
+    :by_stock(:refused_item) => not outside.has_room
+    :by_payment(:paid_out(_)) => outside.card_accepts
+    :by_payment(:card_declined) => not outside.card_accepts
+    :by_inspection(:sent_item_back) | :by_stock(:unstocked) | :by_payment(:voided_attempt) => true
+  }
+}
+
 // The coordinator has saved a new return, and hasn't sent anything yet.
 pub fn Cluster.new(amount: Money) -> Cluster {
   claim result.saga.amount == amount and result.actions.is_empty()
@@ -132,6 +143,18 @@ pub fn Cluster.deliver(edit self, id: MessageId, outside: Outside) -> Turn {
   claim @actions == if result.action is some(done) { old @actions + [done] } else { old @actions }
   claim @sent.size >= old @sent.size and @sent[..old @sent.size] == old @sent
   claim @saga.amount == old @saga.amount
+
+  // A finding, a refusal or a decline is what the world really answered.
+  claim if result.action is some(done) { is_true_to(done, outside) }
+
+  // There's no way back from undoing, and once a return has ended, no node does anything more.
+  claim if old @saga.stage is :undoing(failure) {
+    @saga.stage == :undoing(failure) or @saga.stage == :undone(failure)
+  }
+
+  claim if old @saga.stage is :refunded | :undone(_) {
+    @saga == old @saga and result.action is none
+  }
 
   match @sent[id] {
     :request(request) => @serve(request, outside)
