@@ -8,10 +8,11 @@
 import ./coordinator { Saga }
 import ./inspection
 import ./messages { Message, Reply, Request }
+import ./network { Tick }
 import ./payment { Money }
 import ./stock
 
-part proofs/safety, proofs/progress
+part proofs/safety, proofs/progress, proofs/recovery
 
 // A position in `Cluster.sent`.
 pub type MessageId = Size

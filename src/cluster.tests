@@ -75,3 +75,43 @@ test "the longest way takes all seven round trips" {
   cluster.finish(card_declines)
   expect cluster.saga.stage == :undone(:card_declined) and cluster.sent.size == 14
 }
+
+// The timer runs its full time, and then 14 messages each take as long as a healthy network may.
+fn slowest_recovery() -> List<(Tick, Happening)> {
+  var schedule: List<(Tick, Happening)> = [(50, :timeout)]
+  for id in 0..14 { schedule.push((60 + 10 * id, :arrival(id, card_declines))) }
+  schedule
+}
+
+test "the slowest recovery takes all 190 ticks" {
+  var cluster = Cluster(25.00)
+  expect slowest_recovery().last()?.0 == 190
+  expect cluster.recover(50, slowest_recovery())
+  expect cluster.saga.stage == :undone(:card_declined)
+}
+
+test "a recovery has no lost message, no slow one and no early timeout" {
+  var schedule = slowest_recovery(), cluster = Cluster(25.00)
+  at = each(0..15)
+  match each("lost", "slow", "early") {
+    "lost" => _ = schedule.remove(at)
+    "slow" => schedule[at].0 += 1
+    else => schedule.insert(at, (schedule[at].0 - 1, :timeout))
+  }
+
+  expect not cluster.recover(50, schedule)
+}
+
+test "a late refund that overtakes the question about it settles the return" {
+  var cluster = Cluster(25.00)
+  refund = cluster.reach_refund()
+  question = refund + 1
+  expect cluster.recover(0, [
+    (0, :timeout),
+    (1, :arrival(refund, all_well)),
+    (10, :arrival(question, all_well)),
+    (11, :arrival(question + 1, all_well)),
+    (20, :arrival(question + 2, all_well)),
+  ])
+  expect cluster.saga.stage == :refunded and cluster.saga.attempt == 1
+}

@@ -11,6 +11,9 @@ import ./payment { Money }
 // a bad network can't cost a shopper the refund.
 pub const max_declines = 3
 
+// How many ticks the coordinator waits for an answer. It's longer than a healthy round trip.
+pub const timeout = 50
+
 pub type Failure = no_room | card_declined
 
 pub type Stage = inspecting | restocking | refunding | undoing(Failure) | refunded | undone(Failure)

@@ -1,14 +1,11 @@
 // Runs returns through the nodes on a simulated clock. Every choice comes from the seed.
 import random { Rng }
 import ./cluster { Action, Cluster, MessageId }
-import ./coordinator { Stage }
+import ./coordinator { Stage, timeout }
 import ./events { Event, Step }
 import ./messages { Node }
 import ./network { Faults, Tick }
 import ./returns { Return }
-
-// How long the coordinator waits for an answer. It's longer than a healthy round trip.
-const timeout = 50
 
 // A crashed node is down for up to this long.
 const max_downtime = 300

@@ -1,0 +1,144 @@
+// Once the network is healthy and every node is up, a return settles within 190 ticks, whatever the
+// faults have done to it, and whichever late or repeated messages go on arriving.
+//
+// Those can't undo progress: none adds to the round trips that are left, and one that moves the
+// saga on takes a round trip away. Only a timeout adds one, by voiding an attempt, and after the
+// first every answer comes before the timer runs out.
+part of cluster
+
+// One timeout and seven round trips.
+pub const recovery_time = 190
+
+pub type Happening = arrival(MessageId, Outside) | timeout
+
+// What a healthy system owes: the coordinator's next timeout, and the latest tick at which each
+// message that has been sent since the recovery began may first arrive.
+type Deadlines { timer: Tick?, arrivals: Map<MessageId, Tick> = Map() }
+
+fn Deadlines.any_before(self, now: Tick) -> Bool {
+  (@timer is some(at) and at < now) or @arrivals.any((_, at) => at < now)
+}
+
+// Plays `schedule`, and returns whether it could be all that happens up to `recovery_time`. It may
+// deliver any message that was ever sent, at any tick and any number of times. But it can't miss a
+// deadline, or time the coordinator out early. The timer starts with `timer` ticks left.
+pub fn Cluster.recover(edit self, timer: Tick, schedule: [(Tick, Happening)]) -> Bool {
+  require timer <= coordinator.timeout
+  claim if result { @saga.stage is :refunded | :undone(_) }
+
+  var deadlines = Deadlines { timer: if @saga.is_settled() { none } else { timer } }
+  spec var awaited: MessageId? = none
+  for (now, happening) in schedule {
+    invariant is_on_time(self, deadlines, awaited)
+
+    if now > recovery_time or deadlines.any_before(now) { return false }
+    spec before = @saga
+    sent = match happening {
+      :timeout if deadlines.timer == now => @time_out()
+      :arrival(id, outside) if id < @sent.size => {
+        _ = deadlines.arrivals.swap_remove(id)
+        @arrive(id, outside)
+      }
+      else => return false
+    }
+
+    if sent is some(id) {
+      deadlines.arrivals[id] = now + network.max_latency
+      if @sent[id] is :request(_) { deadlines.timer = now + coordinator.timeout }
+    }
+
+    if @saga.is_settled() { deadlines.timer = none }
+    spec awaited = if happening is :arrival(id, _) and awaited != id and @saga == before {
+      awaited
+    } else {
+      sent
+    }
+  }
+
+  not deadlines.any_before(recovery_time + 1)
+}
+
+// `awaited` is the request or the answer that the saga is waiting for, once one has been sent.
+spec fn is_on_time(cluster: Cluster, deadlines: Deadlines, awaited: MessageId?) -> Bool {
+  if cluster.saga.stage is :refunded | :undone(_) { return true }
+  timer = deadlines.timer else return false
+  id = awaited else return timer <= coordinator.timeout
+  due = deadlines.arrivals.get(id) else return false
+  if id >= cluster.sent.size { return false }
+  answered = due + if cluster.sent[id] is :request(_) { network.max_latency } else { 0 }
+  is_awaited(cluster.saga, cluster.sent[id])
+    and answered < timer
+    and answered + 2 * network.max_latency * (trips_left(cluster) - 1) <= recovery_time
+}
+
+// The most round trips that remain, including the one that's under way.
+spec fn trips_left(cluster: Cluster) -> Int {
+  saga = cluster.saga
+  may_be_voided = cluster.sent.has(:request(:to_payment(:resolve(saga.attempt))))
+    or (cluster.payment.attempt == saga.attempt and cluster.payment.outcome == :voided)
+
+  match saga.stage {
+    :inspecting => 7
+    :restocking => 6
+    :refunding => 5 - saga.declines + one_if(may_be_voided)
+    :undoing(_) => saga.compensations.size
+    :refunded | :undone(_) => 0
+  }
+}
+
+// Whether this is the request for the saga's current step, or an answer that ends that step.
+spec fn is_awaited(saga: Saga, message: Message) -> Bool {
+  match (saga.stage, message) {
+    (:inspecting, :request(:to_inspection(:inspect)) | :reply(:from_inspection(:inspected(_)))) =>
+      true
+    (:restocking, :request(:to_stock(:restock)) | :reply(:from_stock(:shelved | :no_room))) => true
+    (:refunding, :request(:to_payment(request))) => request.attempt() == saga.attempt
+    (:refunding, :reply(:from_payment(status))) => status.attempt == saga.attempt
+    (:undoing(_), :request(:to_stock(:unstock)) | :reply(:from_stock(:withdrawn))) =>
+      saga.compensations.size == 2
+    (:undoing(_), :request(:to_inspection(:send_back)) | :reply(:from_inspection(:sent_back))) =>
+      saga.compensations.size == 1
+    else => false
+  }
+}
+
+// Whether `sent` is one new message, which the saga is waiting for.
+spec fn is_next(cluster: Cluster, sent: MessageId?) -> Bool {
+  sent is some(id) and id < cluster.sent.size and is_awaited(cluster.saga, cluster.sent[id])
+}
+
+fn Cluster.time_out(edit self) -> MessageId? {
+  claim @saga == old @saga
+  claim @saga.is_settled() or (is_next(self, result) and 1 <= trips_left(self) <= 7)
+  claim if result is some(id) { id < @sent.size and @sent[id] is :request(_) }
+
+  @remind()
+}
+
+fn Cluster.arrive(edit self, id: MessageId, outside: Outside) -> MessageId? {
+  require id < @sent.size
+  claim @sent.size >= old @sent.size and @sent[..old @sent.size] == old @sent
+  claim if result is some(next) {
+    next == old @sent.size
+      and next < @sent.size
+      and (@sent[next] is :request(_)) == (@saga != old @saga)
+  }
+
+  claim if (old @saga).is_settled() { @saga == old @saga }
+  claim @saga.is_settled() or 1 <= trips_left(self) <= 7
+
+  // No message sets the saga back, and any that moves it on starts the next round trip.
+  claim trips_left(self) <= trips_left(old self) - one_if(@saga != old @saga)
+  claim if @saga != old @saga { @saga.is_settled() or is_next(self, result) }
+
+  // The awaited request gets the awaited answer, and that moves the saga on.
+  claim if is_awaited(old @saga, (old @sent)[id]) {
+    if (old @sent)[id] is :request(_) {
+      @saga == old @saga and is_next(self, result)
+    } else {
+      @saga != old @saga
+    }
+  }
+
+  @deliver(id, outside).sent
+}
