@@ -6,8 +6,8 @@ import ./network { Tick }
 import ./returns { Return }
 import ./simulation { Record }
 
-// A return has this long to settle after the faults stop: 300 ticks for a node to restart, 50 for
-// a timeout and 140 for seven round trips, rounded up.
+// A return has this long to settle after the faults stop: 300 ticks for a node to restart, and the
+// 190 that `Cluster.recover` is proved to take at most, rounded up.
 pub const grace: Tick = 500
 
 pub table Violation | description: Str {

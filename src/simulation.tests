@@ -1,3 +1,4 @@
+import ./cluster { Happening }
 import ./messages { Message }
 
 const stormy = Plan {
@@ -209,4 +210,79 @@ test "nothing is retried or reversed until the payment node has said how the ref
   }
 
   expect uncertain.is_empty()
+}
+
+// One return's events, as the calls on its Cluster that they stand for. Opening and resuming it
+// are timeouts.
+fn happenings(seen: [(Tick, Event)], index: Size, item: Return) -> List<(Tick, Happening)> {
+  var found = List<(Tick, Happening)>(), done = List<Action>()
+  var on_the_way = List<(Due, MessageId)>(), next_id: MessageId = 0
+  for (tick, event) in seen {
+    :of_return(subject, step) = event else continue
+    if subject != index { continue }
+    match step {
+      :opened | :timed_out | :resumed => found.push((tick, :timeout))
+      :sent(message, travel_times) => {
+        for time in travel_times {
+          on_the_way.push((Due { at: tick + time, index, message }, next_id))
+        }
+
+        next_id += 1
+      }
+      :unsent(_) => next_id += 1
+      :delivered(message, action) => {
+        at = on_the_way.find_where(((due, _)) => due == Due { at: tick, index, message })
+        (_, id) = on_the_way.remove(at else panic("only a message that was sent arrives"))
+        found.push((tick, :arrival(id, item.outside(done))))
+        if action is some(new) { done.push(new) }
+      }
+      :missed(_) | :settled(_) => {}
+    }
+  }
+
+  found
+}
+
+// Replays each return alone on a new Cluster, and hands it to `recover` once all is calm.
+fn expect_proved_recovery(plan: Plan) {
+  items = returns.generate(plan.seed, 4)
+  var seen = List<(Tick, Event)>()
+  records = run(plan, items, (tick, event) => seen.push((tick, event)))
+  last_fault = seen.find_last_where(((_, event)) => event is :faults_stopped | :restarted(_))
+    else panic("the faults always stop")
+  calm = seen[last_fault].0
+  expect calm <= Int(plan.faults_stop) + 300
+
+  for index, item in items {
+    all = happenings(seen, index, item)
+    stormy_count = happenings(seen[..last_fault], index, item).size
+    var alone = Cluster(item.amount)
+    for (_, happening) in all[..stormy_count] {
+      match happening {
+        :timeout => _ = alone.remind()
+        :arrival(id, outside) => _ = alone.deliver(id, outside)
+      }
+    }
+
+    schedule = all[stormy_count..]
+      .map(((tick, happening)) => (tick - calm, happening))
+      .filter(((tick, _)) => tick <= cluster.recovery_time)
+    timer = schedule.first_where(((_, happening)) => happening == :timeout)?.0 else 50
+    expect alone.recover(min(timer, 50), schedule)
+    expect records[index].stage == alone.saga.stage and records[index].actions == alone.actions
+  }
+}
+
+// The faults stop early here, so that most returns are still open and messages are still late.
+test "the simulator's runs are among those that are proved to recover" (
+  seed: Int,
+  faults: Faults,
+  faults_stop: u8,
+) {
+  expect_proved_recovery(Plan { seed, faults, crashes: 3, faults_stop })
+}
+
+test "runs are proved to recover while many late and repeated messages still arrive" {
+  faults = Faults { repeat: 100, delay: 60 }
+  expect_proved_recovery(Plan { seed: each(0..40), faults, crashes: each(0, 6), faults_stop: 400 })
 }
