@@ -114,6 +114,13 @@ test "the example file's returns end the same way under any seed" with scenarios
   })
 }
 
+test "with a file, --returns is ignored" with scenarios {
+  with_tool(() => {
+    write_file("returns.csv", example)
+    expect run_command("returns.csv --returns 1") == run_command("returns.csv")
+  })
+}
+
 test "a mistake in the file exits with 2, and says where it is" with scenarios {
   with_tool(() => {
     write_file("bad.csv", "name,amount,condition,shelf_full,declines\nlamp,0,fit,false,0\n")
