@@ -31,6 +31,11 @@ test "each harm is caught" {
   expect audit(lamp, undone, [restocked, each(unstocked, sent_back)]) == [:half_done]
 }
 
+test "a payment beside either compensation is caught, and so is sending an item back twice" {
+  expect audit(lamp, :refunded, [restocked, paid, each(unstocked, sent_back)]) == [:paid_and_undone]
+  expect audit(lamp, undone, [sent_back, sent_back]) == [:half_done]
+}
+
 test "a return has 500 ticks to settle after the faults stop" {
   record = Record { stage: :refunded, settled_at: 1_500, actions: [restocked, paid] }
   expect violations(lamp, record, :sure, 1_000) == []

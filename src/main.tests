@@ -61,8 +61,6 @@ fn total(output: Str, label: Str) -> Int {
   line.trim().cut(' ').0.replace(",", "").to_int() else panic("the line starts with a number")
 }
 
-fn messages_sent(arguments: Str) -> Int { total(run_command(arguments).stdout, "messages sent") }
-
 test "each fault option causes its own fault, and no other" with scenarios {
   faults = [
     ("--loss", "messages lost"),
@@ -96,8 +94,11 @@ test "every option reaches the simulation as it was given" with scenarios {
 
 test "several runs are the runs of their seeds" with scenarios {
   with_tool(() => {
-    expect messages_sent("--seed 7 --runs 2")
-      == messages_sent("--seed 7") + messages_sent("--seed 8")
+    both = run_command("--seed 7 --runs 2").stdout
+    (first, second) = (run_command("--seed 7").stdout, run_command("--seed 8").stdout)
+    for count in tally.Count.all {
+      expect total(both, count.label) == total(first, count.label) + total(second, count.label)
+    }
   })
 }
 

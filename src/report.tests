@@ -5,3 +5,27 @@ test "a broken rule is reported with its seed and its return" {
     == "RULES WERE BROKEN:\nseed 7: lamp didn't settle in time\n"
   expect endings(items, records).lines()[1] == "lamp     25.00  fit          0    never  refunding"
 }
+
+test "the time to settle is counted from the plan's end of the faults" {
+  items = [Return { name: "lamp", amount: 25.00, condition: :damaged }]
+  records = [Record { stage: :refunded, settled_at: 600, actions: [:by_payment(:paid_out(25.00))] }]
+  expect violations(Plan { seed: 7, faults_stop: 100 }, items, records, [:sure]) == []
+  expect violations(Plan { seed: 7, faults_stop: 99 }, items, records, [:sure])
+    == ["seed 7: lamp didn't settle in time"]
+}
+
+test "an ending counts voided and declined attempts too" {
+  record = Record {
+    stage: :refunded,
+    settled_at: 600,
+    actions: [
+      :by_stock(:restocked),
+      :by_payment(:voided_attempt),
+      :by_payment(:card_declined),
+      :by_payment(:paid_out(25.00)),
+    ],
+  }
+
+  expect endings([Return { name: "lamp", amount: 25.00 }], [record]).lines()[1]
+    == "lamp     25.00  fit          3      600  refunded"
+}

@@ -23,3 +23,20 @@ test "stormy runs meet every hard case" {
   expect tally.of(:refunded) + tally.of(:undone) == 160
   for count in Count.all { expect tally.of(count) > 0 }
 }
+
+// test/run.sh takes these counts as evidence, so an easy case mustn't pass for a hard one.
+test "a hard case is counted only when it happens" {
+  refund = Step.delivered(:request(:to_payment(:refund(1, 25.00))), none)
+  question = Step.delivered(:request(:to_payment(:resolve(1))), none)
+  payment = Step.delivered(:request(:to_payment(:refund(2, 25.00))), :by_payment(:paid_out(25.00)))
+  (steps, expected): (List<Step>, List<Int>) = each(
+    ([question, refund], [0, 1, 0]),
+    ([payment, refund], [0, 1, 0]),
+    ([payment, question, question], [1, 0, 0]),
+    ([:settled(:undone(:card_declined)), question, refund], [0, 1, 1]),
+  )
+  var tally = Tally()
+  tally.observe(:of_return(0, :opened))
+  for step in steps { tally.observe(:of_return(0, step)) }
+  expect [Count.found_paid, :refused, :refused_undone].map(count => tally.of(count)) == expected
+}
