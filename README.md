@@ -61,14 +61,38 @@ a timeout.
 - If it ends refunded, the money was paid and the store kept the item, on the shelf if it's fit. If
   it ends undone, the item is off the shelf and back with the shopper, and the shelf really had no
   room or the card really declined three times.
-- From any state that faults can leave it in, one timeout and at most seven round trips settle it,
-  if no other message of that return arrives in between.
+- What a node records is what the inspector, the shelf or the card answered it.
+- A return that's being undone can only end undone. Once a return has ended, no message changes its
+  ending, or makes a node pay, shelve or do anything else.
+- Once the network is healthy and every node is up, it settles within 190 ticks: one timeout and
+  seven round trips. That's from any state that faults can leave it in, and whichever late or
+  repeated messages arrive meanwhile. Healthy means that each new message arrives within 10 ticks,
+  and that the coordinator times out just when it has waited 50. Those conditions are written out
+  in src/proofs/recovery.stet. That the simulator meets them is only tested, by replaying its runs.
+
+Two things are proved about the command:
+
+- Once it has run its seeds, it exits with 0 only if there was an audit for each, and none of those
+  found a broken rule. The audit itself is only tested, and so is the one-line `main` that passes
+  the exit code on.
+- The network never plans a loss, a repeat or a delay whose chance is 0, and always plans one whose
+  chance is 100, unless the message is lost. The chances in between are only tested.
+
+The limits in package.stet keep the clock and unseeded random numbers out of the program.
 
 ## What's only tested or checked
 
-- Every return settles within 500 ticks of the faults' stopping, with late messages still arriving
-  and nodes still restarting. That's checked on every run, by an audit that also compares each
-  payment and restocking with the return as it was given.
+Every run is audited for rules 1 to 6 of NOTES.md, and that's what "no rule was broken" means. The
+audit compares each payment and restocking with the return as it was given. It follows the
+coordinator's messages, to see that nothing is retried, reversed or settled while a refund is
+uncertain. And it allows 500 ticks to settle after the faults stop, which covers the 300 that a
+node may take to restart and the 190 above.
+
+The rest is only tested:
+
 - Faults change no ending: tests compare each one with what a clerk would do by hand.
-- The simulator itself is only tested: its timers, crashes and restarts, keeping returns apart, and
-  that a seed repeats. So are reading the file and all that's printed.
+- The simulator delivers each copy of a message at its planned tick, and no other. Its timers,
+  crashes and restarts keep to NOTES.md, it keeps returns apart, and a seed repeats its run.
+- Each option reaches the simulation, and causes its own fault and no other.
+- The audit catches each harm in forged runs, and the command then names the seed and exits with 1.
+- Reading the file, and all that's printed.
