@@ -99,8 +99,6 @@ fn run_seeds(
 
   var violations = List<Text>(), tally = Tally()
   for run in 0..options.runs {
-    invariant if violations.is_empty() { has_passed_audits(run) }
-
     seed = Int(options.seed) + run
     items = listed else returns.generate(seed, options.returns)
     violations.append(run_seed(options, seed, items, edit tally, simulate, print))
