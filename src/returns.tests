@@ -32,3 +32,9 @@ test "a row that makes no sense is refused" {
   )
   expect parse("name,amount,condition,shelf_full,declines\n{row}\n") fails _
 }
+
+test "a return that's listed again with a space after its name is refused" {
+  expect parse(
+    "name,amount,condition,shelf_full,declines\nlamp,1,fit,false,0\nlamp ,1,fit,false,0"
+  ) fails _
+}
