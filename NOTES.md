@@ -35,6 +35,8 @@
   nothing, and one that's still waiting when the faults stop is called off.
 - In a file, every column is needed, names are unique and printable, and an amount is more than 0,
   in whole cents. One bad row refuses the whole file. With a file, `--returns` is ignored.
+- Two names are the same if they differ only in the spacing around their words, in invisible
+  characters, or in how an accent was typed. Case counts. A name with nothing visible is blank.
 - A run breaks rule 6 if a return isn't settled 500 ticks after the faults stop, or is open again at
   the end. It breaks rule 4 if a return settles while its refund is uncertain, too.
 - `--runs` above 1 prints only the totals and any broken rules, each with the seed that repeats it.

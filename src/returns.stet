@@ -2,6 +2,7 @@
 import csv
 import error
 import random
+import unicode
 import ./cluster { Action, Outside }
 import ./inspection { Condition }
 import ./payment { Money }
@@ -20,17 +21,27 @@ pub data Return {
 Return is csv.Csv
 
 fn is_name(text: Str) -> Bool {
-  not text.is_blank() and not text.chars.any(char => char.is_unsafe_to_print())
+  not as_seen(text).is_empty() and not text.chars.any(char => char.is_unsafe_to_print())
 }
 
-// Reads CSV with a column for each field of Return. Names have to differ, since two rows with one
-// name would be refunded as two returns.
+// A name as a reader sees it, however it's spaced, its accents were typed, or it hides characters.
+fn as_seen(name: Str) -> Text {
+  var visible = ""
+  for char in name.chars {
+    if not unicode.is_default_ignorable(char) { visible.push_char(char) }
+  }
+
+  unicode.nfc(unicode.words(visible).join(" "))
+}
+
+// Reads CSV with a column for each field of Return. Names have to look different, since two rows
+// with one name would be refunded as two returns.
 pub fn parse(text: Str) -> List<Return> {
   items = csv.decode<Return>(text, ',')
   var names = Set<Text>()
   for item in items {
-    if names.has(item.name) { fail error.other("two returns are named {item.name}") }
-    names.add(item.name)
+    name = as_seen(item.name)
+    if not names.add(name) { fail error.other("two returns are named {name}") }
   }
 
   items
