@@ -47,7 +47,8 @@ type Simulation {
   clusters: Map<Size, Cluster> = Map(),  // All that's on disk, which survives a crash.
   timers: Map<Size, Tick> = Map(),       // The coordinator's memory, which doesn't.
   settled_at: Map<Size, Tick> = Map(),
-  events: List<Event> = [],  // Those that the observer hasn't been told of yet.
+  to_resume: List<Size> = [],  // Open at the coordinator's last restart, or opened since.
+  events: List<Event> = [],    // Those that the observer hasn't been told of yet.
 }
 
 // Returns a record for each of `returns`, in the same order.
@@ -122,8 +123,8 @@ fn Simulation.restart(edit self, node: Node) {
   @health[Int(node)] = :up
   @events.push(:restarted(node))
   if node != :coordinator { return }
-  for index in @clusters.keys() {
-    if @clusters[index].saga.is_settled() { continue }
+  @to_resume.retain(index => not @clusters[index].saga.is_settled())
+  for index in copy @to_resume {
     @note(index, :resumed)
     @remind(index)
   }
@@ -136,6 +137,7 @@ fn Simulation.open(edit self, index: Size) {
   }
 
   @clusters[index] = Cluster(@returns[index].amount)
+  @to_resume.push(index)
   @note(index, :opened)
   @remind(index)
 }
