@@ -176,3 +176,20 @@ test "only the seeds that were asked for are run" with scenarios {
     expect ran.exit_code == 0 and ran.stdout.ends_with(all_well)
   })
 }
+
+// The real simulation, except that its first return never settles, under any seed.
+fn stuck_run(plan: Plan, items: [Return], observe: fn(Tick, Event) fails io.Error) -> List<Record> {
+  var records = simulation.run(plan, items, observe)
+  records[0].settled_at = none
+  records
+}
+
+test "the seed after the last can be run alone, to repeat a broken rule" with scenarios {
+  scenarios.run(() => run_tool(stuck_run), autostart: false, () => {
+    broken = run_command("--seed 4294967295 --runs 2").stdout.lines().map(line => "{line}").last()
+      else panic("a broken rule is printed")
+    seed = broken.trim_prefix("seed ").cut(':').0
+    alone = run_command("--seed {seed}")
+    expect alone.exit_code == 1 and alone.stdout.ends_with("\n{broken}\n")
+  })
+}
