@@ -12,12 +12,13 @@ import ./simulation { Plan, Record }
 import ./story
 import ./tally { Tally }
 
+type Seed = u32
 type Runs = u32 where it >= 1
 
 // Simulates the refund of returned goods, over a faulty network and on nodes that crash.
 data Options {
   file: cli.File?,           // a CSV file of returns, in place of made-up ones
-  seed: u32 = 1,             // the same seed gives the same run
+  seed: Seed = 1,            // the same seed gives the same run
   runs: Runs = 1,            // how many seeds to try, counting up from --seed
   returns: u32 = 8,          // how many returns to make up, if there's no FILE
   loss: Percent = 20,        // the chance that a message is lost
@@ -93,6 +94,12 @@ fn run_seeds(
 ) -> List<Text> {
   // An empty result means that there was an audit for each seed, and that none found anything.
   claim if succeeds and result.is_empty() { has_passed_audits(options.runs) } except [
+    simulate,
+    print,
+  ]
+
+  // A broken rule is reported under a seed that --seed accepts, so that the run can be repeated.
+  claim before report.violations(plan, _, _, _) { Seed.of(plan.seed) is not none } except [
     simulate,
     print,
   ]
