@@ -40,3 +40,4 @@
 - A run breaks rule 6 if a return isn't settled 500 ticks after the faults stop, or is open again at
   the end. It breaks rule 4 if a return settles while its refund is uncertain, too.
 - `--runs` above 1 prints only the totals and any broken rules, each with the seed that repeats it.
+  The seed after 4294967295 is 0.

@@ -39,7 +39,7 @@ Options is cli.Cli {
   follow as "--follow NAME"
 }
 
-fn Options.plan(self, seed: Int) -> Plan {
+fn Options.plan(self, seed: Seed) -> Plan {
   faults = Faults { loss: @loss, repeat: @repeat, delay: @delay }
   Plan { seed, faults, crashes: @crashes, faults_stop: @faults_stop }
 }
@@ -57,7 +57,7 @@ fn read_returns(file: cli.File?) -> List<Return>? {
 // Runs one seed, and returns the rules that it broke.
 fn run_seed(
   options: Options,
-  seed: Int,
+  seed: Seed,
   items: [Return],
   edit tally: Tally,
   simulate: fn(Plan, [Return], fn(Tick, Event) fails io.Error) -> List<Record> fails io.Error,
@@ -106,7 +106,7 @@ fn run_seeds(
 
   var violations = List<Text>(), tally = Tally()
   for run in 0..options.runs {
-    seed = Int(options.seed) + run
+    seed = options.seed +% run
     items = listed else returns.generate(seed, options.returns)
     violations.append(run_seed(options, seed, items, edit tally, simulate, print))
   }
