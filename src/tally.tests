@@ -1,3 +1,4 @@
+import ./messages { Message }
 import ./network { Faults }
 import ./returns { Return }
 import ./simulation { Plan }
@@ -39,4 +40,14 @@ test "a hard case is counted only when it happens" {
   tally.observe(:of_return(0, :opened))
   for step in steps { tally.observe(:of_return(0, step)) }
   expect [Count.found_paid, :refused, :refused_undone].map(count => tally.of(count)) == expected
+}
+
+test "a crash before a reminder isn't one between saving and sending" {
+  var tally = Tally()
+  inspect = Message.request(:to_inspection(:inspect))
+  for step in [Step.opened, :sent(inspect, []), :timed_out, :unsent(inspect)] {
+    tally.observe(:of_return(0, step))
+  }
+
+  expect tally.of(:unsent) == 0
 }
