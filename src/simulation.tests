@@ -1,5 +1,6 @@
 import ./cluster { Happening }
 import ./messages { Message }
+import ./tally { Tally }
 
 const stormy = Plan {
   seed: 1,
@@ -243,6 +244,18 @@ fn happenings(seen: [(Tick, Event)], index: Size, item: Return) -> List<(Tick, H
   found
 }
 
+fn replay(item: Return, past: [(Tick, Happening)]) -> Cluster {
+  var alone = Cluster(item.amount)
+  for (_, happening) in past {
+    match happening {
+      :timeout => _ = alone.remind()
+      :arrival(id, outside) => _ = alone.deliver(id, outside)
+    }
+  }
+
+  alone
+}
+
 // Replays each return alone on a new Cluster, and hands it to `recover` once all is calm.
 fn expect_proved_recovery(plan: Plan) {
   items = returns.generate(plan.seed, 4)
@@ -256,14 +269,7 @@ fn expect_proved_recovery(plan: Plan) {
   for index, item in items {
     all = happenings(seen, index, item)
     stormy_count = happenings(seen[..last_fault], index, item).size
-    var alone = Cluster(item.amount)
-    for (_, happening) in all[..stormy_count] {
-      match happening {
-        :timeout => _ = alone.remind()
-        :arrival(id, outside) => _ = alone.deliver(id, outside)
-      }
-    }
-
+    var alone = replay(item, all[..stormy_count])
     schedule = all[stormy_count..]
       .map(((tick, happening)) => (tick - calm, happening))
       .filter(((tick, _)) => tick <= cluster.recovery_time)
@@ -285,4 +291,30 @@ test "the simulator's runs are among those that are proved to recover" (
 test "runs are proved to recover while many late and repeated messages still arrive" {
   faults = Faults { repeat: 100, delay: 60 }
   expect_proved_recovery(Plan { seed: each(0..40), faults, crashes: each(0, 6), faults_stop: 400 })
+}
+
+// Whether the last thing that happened to a return opened it, or changed what a node has saved.
+fn has_just_saved(item: Return, past: [(Tick, Happening)]) -> Bool {
+  (before, after) = (replay(item, past[..past.size - 1]), replay(item, past))
+  past.size == 1
+    or (before.saga, before.inspection, before.stock, before.payment)
+      != (after.saga, after.inspection, after.stock, after.payment)
+}
+
+test "a crash is counted as between saving and sending just if its node had saved something new" (
+  seed: Int,
+  faults: Faults,
+) {
+  items = returns.generate(seed, 4)
+  seen = history(Plan { seed, faults, crashes: 40, faults_stop: 2_000 }, items)
+  var totals = Tally(), expected = 0
+  for at, (_, event) in seen {
+    totals.observe(event)
+    if event is :of_return(index, :unsent(_))
+        and has_just_saved(items[index], happenings(seen[..at], index, items[index])) {
+      expected += 1
+    }
+
+    expect totals.of(:unsent) == expected
+  }
 }
