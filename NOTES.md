@@ -30,9 +30,12 @@
   and a crashed node is down for up to 300.
 - Returns come in at random during the first half of the faults. One that finds the coordinator
   down is offered again every 50 ticks.
-- About half of the crashes wait for the node's next message, and strike after it has saved and
-  before it sends. A crash that's aimed at a node that's already down or waiting to crash adds
-  nothing, and one that's still waiting when the faults stop is called off.
+- About half of the crashes wait until the node is about to send. The totals count one as "between
+  saving and sending" only if the node had just saved something new. A crash that's aimed at a node
+  that's down adds nothing. One that's aimed at a node that's waiting to crash takes the waiting
+  one's place, and one that's still waiting when the faults stop is called off.
+- A refund counts as "asked about" and "paid" if a question about any of its attempts arrives after
+  the payment, even an old question that the coordinator no longer waits on.
 - In a file, every column is needed, names are unique and printable, and an amount is more than 0,
   in whole cents. One bad row refuses the whole file. With a file, `--returns` is ignored.
 - Two names are the same if they differ only in the spacing around their words, in invisible

@@ -10,7 +10,7 @@ pub type Step =
   | opened
   | sent(Message, travel_times: List<Tick>)
   | delivered(Message, Action?)
-  | unsent(Message)  // Its sender saved its work, and crashed before this could leave.
+  | unsent(Message)  // Its sender saved any work, and crashed before this could leave.
   | missed(Message)  // It reached a node that was down.
   | timed_out
   | resumed  // The coordinator found it unsettled after a restart.

@@ -28,7 +28,7 @@ type Task =
   | restart(Node)
   | stop_faults
 
-// A doomed node will crash at the worst moment: after it next saves, and before it sends.
+// A doomed node will crash at the worst moment: as it's about to send, with any work saved.
 type Health = up | doomed | down
 
 // `order` breaks ties, so that tasks for the same tick run in the order they were planned.

@@ -22,7 +22,11 @@ pub table Count  | label: Str {
 // As much of a return's past as the hard cases depend on.
 type Progress = open | paid | asked_after_paying | undone
 
-pub type Tally { counts: Map<Count, Int>, progress: Map<Size, Progress> }
+pub type Tally {
+  counts: Map<Count, Int>,
+  progress: Map<Size, Progress>,
+  has_just_saved: Bool = false,  // In the latest step, which is the one that any sending follows.
+}
 
 pub fn Tally.new() -> Tally { Tally { counts: Map(), progress: Map() } }
 
@@ -45,7 +49,7 @@ fn Tally.observe_step(edit self, index: Size, step: Step) {
       if travel_times.size > 1 { @counts.increment(:repeated) }
       if travel_times.any(network.is_delayed) { @counts.increment(:delayed) }
     }
-    :unsent(_) => @counts.increment(:unsent)
+    :unsent(_) => if @has_just_saved { @counts.increment(:unsent) }
     :delivered(_, some(:by_payment(:paid_out(_)))) => @progress[index] = :paid
     :delivered(_, some(:by_payment(:voided_attempt))) => @counts.increment(:voided)
     :delivered(:request(:to_payment(:resolve(_))), none) => if @progress[index] == :paid {
@@ -63,6 +67,9 @@ fn Tally.observe_step(edit self, index: Size, step: Step) {
     }
     :delivered(_, _) | :missed(_) | :timed_out | :resumed => {}
   }
+
+  // The coordinator only sends after an answer if that changed its saga.
+  @has_just_saved = step is :opened | :delivered(_, some(_)) | :delivered(:reply(_), _)
 }
 
 pub fn Tally.summary(self) -> Text {
