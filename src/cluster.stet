@@ -108,6 +108,10 @@ spec fn is_closed_unpaid(status: payment.Status, attempt: Int) -> Bool {
   attempt < status.attempt or (attempt == status.attempt and status.outcome != :paid)
 }
 
+spec fn answers(message: Message, attempt: Int) -> Bool {
+  message is :reply(:from_payment(status)) and status.attempt == attempt
+}
+
 spec fn is_true_to(action: Action, outside: Outside) -> Bool {
   match action {
     :by_inspection(:found(condition)) => condition == outside.condition
@@ -132,6 +136,12 @@ pub fn Cluster.remind(edit self) -> MessageId? {
   claim self == Cluster { ..old self, sent: @sent }
   claim @sent.size >= old @sent.size and @sent[..old @sent.size] == old @sent
 
+  // While a refund is uncertain, all that it sends is the question about that attempt.
+  claim if @saga.stage == :refunding {
+    @sent == old @sent + [:request(:to_payment(:resolve(@saga.attempt)))]
+      and result == old @sent.size
+  }
+
   request = try @saga.reminder()
   @sent.push(:request(request))
   @sent.size - 1
@@ -147,6 +157,14 @@ pub fn Cluster.deliver(edit self, id: MessageId, outside: Outside) -> Turn {
 
   // A finding, a refusal or a decline is what the world really answered.
   claim if result.action is some(done) { is_true_to(done, outside) }
+
+  // While a refund is uncertain, the coordinator does nothing until the answer about it arrives.
+  claim if old @saga.stage == :refunding and not answers((old @sent)[id], old @saga.attempt) {
+    @saga == old @saga and every message in @sent[old @sent.size..] { message is :reply(_) }
+  }
+
+  // What the caller is given to send is always new.
+  claim if result.sent is some(next) { old @sent.size <= next < @sent.size }
 
   // There's no way back from undoing, and once a return has ended, no node does anything more.
   claim if old @saga.stage is :undoing(failure) {
