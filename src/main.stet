@@ -80,6 +80,11 @@ fn run_seed(
   report.violations(plan, items, records, conducts)
 }
 
+// Whether this seed's run was audited, with all the returns that were listed or asked for.
+spec fn was_audited(seed: Seed, count: Int) -> Bool {
+  any report.violations(plan, items, _, _) returned _ { plan.seed == seed and items.size == count }
+}
+
 spec fn has_passed_audits(count: Int) -> Bool {
   report.violations.calls.size == count
     and every report.violations returned broken { broken.is_empty() }
@@ -97,6 +102,12 @@ fn run_seeds(
     simulate,
     print,
   ]
+
+  claim if succeeds {
+    every run in 0..options.runs {
+      was_audited(options.seed +% run, listed?.size else Int(options.returns))
+    }
+  } except [simulate, print]
 
   // A broken rule is reported under a seed that --seed accepts, so that the run can be repeated.
   claim before report.violations(plan, _, _, _) { Seed.of(plan.seed) is not none } except [
@@ -140,4 +151,8 @@ fn run_tool(
   if violations.is_empty() { 0 } else { 1 }
 }
 
-fn main() -> u8 { run_tool(simulation.run) }
+fn main() -> u8 {
+  claim last run_tool returned code and result == code
+
+  run_tool(simulation.run)
+}

@@ -59,6 +59,8 @@ pub fn Return.outside(self, so_far: [Action]) -> Outside {
 
 // Makes up returns named r1, r2 and so on, with far more trouble than a real store would see.
 pub fn generate(seed: Int, count: Size) -> List<Return> {
+  claim result.size == count
+
   var rng = random.new(seed), made = List<Return>()
   for number in 1..=count {
     made.push(Return {
