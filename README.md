@@ -25,7 +25,8 @@ take it. These are some of its lines:
 `--help` lists the options. A file of returns has the columns of examples/returns.csv: `condition`
 is fit or damaged, `shelf_full` says that there's no room at first, and `declines` is how many
 refunds the card turns down before it works. The exit code is 0 if every rule held, 1 if one was
-broken, 2 for a mistake in the options or the file, and 3 if output was lost.
+broken, 2 for a mistake in the options or the file, and 3 if output was lost. A closed pipe, as
+after `| head`, ends it quietly with 141.
 
 ## How it works
 
@@ -63,7 +64,7 @@ a timeout.
   room or the card really declined three times.
 - What a node records is what the inspector, the shelf or the card answered it.
 - A return that's being undone can only end undone. Once a return has ended, no message changes its
-  ending, or makes a node pay, shelve or do anything else.
+  ending, or makes a node pay, shelve or do anything but answer.
 - Once the network is healthy and every node is up, it settles within 190 ticks: one timeout and
   seven round trips. That's from any state that faults can leave it in, and whichever late or
   repeated messages arrive meanwhile. Healthy means that each new message arrives within 10 ticks,
@@ -72,9 +73,9 @@ a timeout.
 
 Two things are proved about the command:
 
-- Once it has run its seeds, it exits with 0 only if there was an audit for each, and none of those
-  found a broken rule. The audit itself is only tested, and so is the one-line `main` that passes
-  the exit code on.
+- Once it has run its seeds, it exits with 0 only if each was audited, for as many returns as were
+  asked for, and no audit found a broken rule. Each seed that's audited is one that `--seed`
+  accepts. The audit itself, and that it's shown the run's true events, are only tested.
 - The network never plans a loss, a repeat or a delay whose chance is 0, and always plans one whose
   chance is 100, unless the message is lost. The chances in between are only tested.
 
@@ -86,7 +87,7 @@ Every run is audited for rules 1 to 6 of NOTES.md, and that's what "no rule was 
 audit compares each payment and restocking with the return as it was given. It follows the
 coordinator's messages, to see that nothing is retried, reversed or settled while a refund is
 uncertain. And it allows 500 ticks to settle after the faults stop, which covers the 300 that a
-node may take to restart and the 190 above.
+node may take to restart and the 190 above. It doesn't run a seed twice to check rule 7.
 
 The rest is only tested:
 
@@ -95,4 +96,5 @@ The rest is only tested:
   crashes and restarts keep to NOTES.md, it keeps returns apart, and a seed repeats its run.
 - Each option reaches the simulation, and causes its own fault and no other.
 - The audit catches each harm in forged runs, and the command then names the seed and exits with 1.
-- Reading the file, and all that's printed.
+- Reading the file, which includes refusing a return that's listed twice, and all that's printed.
+- A run's time grows about in step with its events.
