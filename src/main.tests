@@ -115,6 +115,26 @@ test "the example file's returns end the same way under any seed" with scenarios
   })
 }
 
+// Runs the command on a file of these rows, and returns what it printed.
+fn output_for(rows: [Str], arguments: Str) -> Text {
+  write_file("returns.csv", "name,amount,condition,shelf_full,declines\n{rows.join("\n")}\n")
+  ran = run_command("returns.csv {arguments}")
+  expect ran.exit_code == 0 and ran.stdout.ends_with(all_well)
+  ran.stdout
+}
+
+const lamp = "lamp,25.00,fit,false,0"
+
+// Under seed 69 attempt 2 pays and is confirmed, and then a question about attempt 1 turns up.
+// Under seed 97 the question is about the attempt that paid.
+test "an old question isn't counted as a doubtful payment" with scenarios {
+  (seed, expected) = each((69, 0), (97, 1))
+  with_tool(() => {
+    output = output_for([lamp], "--seed {seed} --crashes 0")
+    expect total(output, "refunds asked about that had been paid") == expected
+  })
+}
+
 test "with a file, --returns is ignored" with scenarios {
   with_tool(() => {
     write_file("returns.csv", example)
