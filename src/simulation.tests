@@ -1,6 +1,6 @@
 import ./cluster { Happening }
 import ./messages { Message }
-import ./tally { Tally }
+import ./tally { Count, Tally }
 
 const stormy = Plan {
   seed: 1,
@@ -317,4 +317,51 @@ test "a crash is counted as between saving and sending just if its node had save
 
     expect totals.of(:unsent) == expected
   }
+}
+
+// The hard cases that one return met. Each request is judged by what the nodes had saved when it
+// reached the payment node.
+fn hard_refund_cases(item: Return, past: [(Tick, Happening)]) -> List<Count> {
+  var met = List<Count>()
+  for at, (_, happening) in past {
+    :arrival(id, _) = happening else continue
+    before = replay(item, past[..at])
+    :request(:to_payment(request)) = before.sent[id] else continue
+    is_new = request.attempt() > before.payment.attempt
+    has_paid = request.attempt() == before.payment.attempt and before.payment.outcome == :paid
+    match request {
+      :resolve(_) => {
+        if is_new { met.push(:voided) }
+        if has_paid and not met.has(:found_paid) { met.push(:found_paid) }
+      }
+      :refund(_, _) => if not is_new {
+        met.push(:refused)
+        if before.saga.stage is :undone(_) { met.push(:refused_undone) }
+      }
+    }
+  }
+
+  met
+}
+
+fn expect_true_refund_totals(plan: Plan) {
+  items = returns.generate(plan.seed, 4)
+  seen = history(plan, items)
+  var totals = Tally(), met = List<Count>()
+  for (_, event) in seen { totals.observe(event) }
+  for index, item in items {
+    met.append(hard_refund_cases(item, happenings(seen, index, item)))
+  }
+
+  for count in [Count.found_paid, :voided, :refused, :refused_undone] {
+    expect (count, totals.of(count)) == (count, met.count(case => case == count))
+  }
+}
+
+test "the totals about refunds count just the hard cases that the payment node met" (
+  seed: Int,
+  faults: Faults,
+) {
+  expect_true_refund_totals(Plan { ..stormy, seed, faults })
+  expect_true_refund_totals(Plan { ..stormy, seed })
 }
