@@ -42,8 +42,8 @@
   saving and sending" only if the node had just saved something new. A crash that's aimed at a node
   that's down adds nothing. One that's aimed at a node that's waiting to crash takes the waiting
   one's place, and one that's still waiting when the faults stop is called off.
-- A refund counts as "asked about" and "paid" if a question about any of its attempts arrives after
-  the payment, even an old question that the coordinator no longer waits on.
+- A refund counts as "asked about" and "paid", once, if a question about the attempt that paid
+  reaches the payment node, even after the return has settled. One about an earlier attempt doesn't.
 - In a file, every column is needed, names are unique and printable, and an amount is more than 0,
   in whole cents. One bad row refuses the whole file. With a file, `--returns` is ignored.
 - Two names are the same if they differ only in the spacing around their words, in invisible

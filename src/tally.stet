@@ -20,7 +20,7 @@ pub table Count  | label: Str {
 }
 
 // As much of a return's past as the hard cases depend on.
-type Progress = open | paid | asked_after_paying | undone
+type Progress = open | paid(attempt: Int) | asked_after_paying | undone
 
 pub type Tally {
   counts: Map<Count, Int>,
@@ -50,9 +50,11 @@ fn Tally.observe_step(edit self, index: Size, step: Step) {
       if travel_times.any(network.is_delayed) { @counts.increment(:delayed) }
     }
     :unsent(_) => if @has_just_saved { @counts.increment(:unsent) }
-    :delivered(_, some(:by_payment(:paid_out(_)))) => @progress[index] = :paid
+    :delivered(:request(:to_payment(:refund(attempt, _))), some(:by_payment(:paid_out(_)))) =>
+      @progress[index] = :paid(attempt)
     :delivered(_, some(:by_payment(:voided_attempt))) => @counts.increment(:voided)
-    :delivered(:request(:to_payment(:resolve(_))), none) => if @progress[index] == :paid {
+    :delivered(:request(:to_payment(:resolve(attempt))), none)
+        if @progress[index] == :paid(attempt) => {
       @progress[index] = :asked_after_paying
       @counts.increment(:found_paid)
     }

@@ -28,13 +28,17 @@ test "stormy runs meet every hard case" {
 // test/run.sh takes these counts as evidence, so an easy case mustn't pass for a hard one.
 test "a hard case is counted only when it happens" {
   refund = Step.delivered(:request(:to_payment(:refund(1, 25.00))), none)
-  question = Step.delivered(:request(:to_payment(:resolve(1))), none)
+  old_question = Step.delivered(:request(:to_payment(:resolve(1))), none)
+  question = Step.delivered(:request(:to_payment(:resolve(2))), none)
   payment = Step.delivered(:request(:to_payment(:refund(2, 25.00))), :by_payment(:paid_out(25.00)))
   (steps, expected): (List<Step>, List<Int>) = each(
-    ([question, refund], [0, 1, 0]),
+    ([old_question, refund], [0, 1, 0]),
     ([payment, refund], [0, 1, 0]),
-    ([payment, question, question], [1, 0, 0]),
-    ([:settled(:undone(:card_declined)), question, refund], [0, 1, 1]),
+    ([payment, old_question, old_question], [0, 0, 0]),
+    ([payment, old_question, question, question], [1, 0, 0]),
+    ([payment, :missed(:request(:to_payment(:resolve(2))))], [0, 0, 0]),
+    ([payment, :settled(:refunded), question], [1, 0, 0]),
+    ([:settled(:undone(:card_declined)), old_question, refund], [0, 1, 1]),
   )
   var tally = Tally()
   tally.observe(:of_return(0, :opened))
