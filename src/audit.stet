@@ -51,27 +51,32 @@ pub fn violations(
     :wrong_amount => record.actions.any(action => {
       action is :by_payment(:paid_out(amount)) and amount != item.amount
     })
-    :restocked_twice => times.restocked > 1
-    :restocked_damaged => times.restocked > 0 and item.condition == :damaged
-    :paid_and_undone => times.paid > 0 and times.unstocked + times.sent_back > 0
+    :restocked_twice => times.taken_in() > 1
+    :restocked_damaged => times.taken_in() > 0 and item.condition == :damaged
+    :paid_and_undone => times.paid > 0 and times.unstocked + times.released + times.sent_back > 0
     :acted_in_doubt => conduct == :acted_in_doubt
     :half_done => match record.stage {
-      some(:refunded) => times.paid == 0 or (item.condition == :fit and times.restocked == 0)
-      some(:undone(_)) => times.sent_back != 1 or times.restocked != times.unstocked
+      some(:refunded) => times.paid == 0 or (item.condition == :fit and times.taken_in() == 0)
+      some(:undone) =>
+        times.sent_back != 1 or times.restocked != times.unstocked or times.held != times.released
       else => false
     }
-    :unsettled => record.stage is not some(:refunded | :undone(_))
+    :unsettled => record.stage is not some(:refunded | :undone)
       or not (record.settled_at is some(tick) and tick <= faults_stop + grace)
   })
 }
 
-type Times { paid: Int, restocked: Int, unstocked: Int, sent_back: Int }
+type Times { paid: Int, restocked: Int, unstocked: Int, held: Int, released: Int, sent_back: Int }
+
+fn Times.taken_in(self) -> Int { @restocked + @held }
 
 fn times_done(actions: [Action]) -> Times {
   Times {
     paid: actions.count(action => action is :by_payment(:paid_out(_))),
     restocked: actions.count(action => action == :by_stock(:restocked)),
     unstocked: actions.count(action => action == :by_stock(:unstocked)),
+    held: actions.count(action => action == :by_stock(:held_item)),
+    released: actions.count(action => action == :by_stock(:released_item)),
     sent_back: actions.count(action => action == :by_inspection(:sent_item_back)),
   }
 }

@@ -7,8 +7,10 @@ const lamp = Return { name: "lamp", amount: 25.00 }
 const paid = Action.by_payment(:paid_out(25.00))
 const restocked = Action.by_stock(:restocked)
 const unstocked = Action.by_stock(:unstocked)
+const held = Action.by_stock(:held_item)
+const released = Action.by_stock(:released_item)
 const sent_back = Action.by_inspection(:sent_item_back)
-const undone = Stage.undone(:card_declined)
+const undone = Stage.undone
 
 fn audit(item: Return, stage: Stage, actions: [Action]) -> List<Violation> {
   violations(item, Record { stage, settled_at: 100, actions }, :sure, 1_000)
@@ -18,6 +20,8 @@ test "sound endings pass" {
   expect audit(lamp, :refunded, [restocked, paid]) == []
   expect audit(Return { ..lamp, condition: :damaged }, :refunded, [paid]) == []
   expect audit(lamp, undone, [restocked, unstocked, sent_back]) == []
+  expect audit(lamp, :refunded, [held, paid]) == []
+  expect audit(lamp, undone, [held, released, sent_back]) == []
 }
 
 test "each harm is caught" {
@@ -29,6 +33,20 @@ test "each harm is caught" {
   expect audit(lamp, undone, [restocked, unstocked, sent_back, paid]) == [:paid_and_undone]
   expect audit(lamp, :refunded, [each(restocked, paid)]) == [:half_done]
   expect audit(lamp, undone, [restocked, each(unstocked, sent_back)]) == [:half_done]
+}
+
+test "holding an item is audited as shelving it is" {
+  expect audit(lamp, :refunded, [held, each(held, restocked), paid]) == [:restocked_twice]
+  expect audit(Return { ..lamp, condition: :damaged }, :refunded, [held, paid])
+    == [:restocked_damaged]
+  expect audit(lamp, :refunded, [held, paid, released]) == [:paid_and_undone]
+  expect audit(lamp, :refunded, [held]) == [:half_done]
+  expect audit(lamp, undone, [held, each(released, sent_back)]) == [:half_done]
+}
+
+test "an undone item has to be taken from the place that it was put in" {
+  expect audit(lamp, undone, [held, unstocked, sent_back]) == [:half_done]
+  expect audit(lamp, undone, [restocked, released, sent_back]) == [:half_done]
 }
 
 test "a payment beside either compensation is caught, and so is sending an item back twice" {
@@ -44,7 +62,7 @@ test "a return has 500 ticks to settle after the faults stop" {
 }
 
 test "a return that settled and was then opened again hasn't settled" {
-  expect audit(lamp, each(Stage.refunding, :undoing(:no_room)), [restocked]) == [:unsettled]
+  expect audit(lamp, each(Stage.refunding, :undoing), [restocked]) == [:unsettled]
 }
 
 fn refund(attempt: Int) -> Message { :request(:to_payment(:refund(attempt, 25.00))) }

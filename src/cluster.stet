@@ -42,13 +42,14 @@ pub type Cluster {
     if action is :by_payment(:paid_out(amount)) { amount == @saga.amount }
   }
 
-  // No item is restocked twice, or if it was ever found damaged.
-  claim times(@actions, :by_stock(:restocked)) <= 1
-  claim times(@actions, :by_stock(:restocked)) == 0 or findings(@actions, :damaged) == 0
+  // An item is shelved or held at most once, never both, and never if it was ever found damaged.
+  claim intakes(@actions) <= 1
+  claim intakes(@actions) == 0 or findings(@actions, :damaged) == 0
 
   // Once any undoing has begun, nothing has been paid. This holds at every later moment too.
-  claim if @saga.stage is :undoing(_) | :undone(_)
+  claim if @saga.stage is :undoing | :undone
       or times(@actions, :by_stock(:unstocked)) > 0
+      or times(@actions, :by_stock(:released_item)) > 0
       or times(@actions, :by_inspection(:sent_item_back)) > 0 {
         payouts(@actions) == 0
       }
@@ -63,21 +64,19 @@ pub type Cluster {
     }
   }
 
-  // A refunded shopper has the money, and the store has the item, on the shelf if it's fit.
+  // A refunded shopper has the money, and the store has the item, shelved or held if it's fit.
   claim if @saga.stage == :refunded {
     payouts(@actions) == 1
       and times(@actions, :by_inspection(:sent_item_back)) == 0
-      and on_shelf(@actions) == findings(@actions, :fit)
+      and on_shelf(@actions) + in_back_room(@actions) == findings(@actions, :fit)
   }
 
-  // An undone return's item is off the shelf and back with the shopper, after a definite failure.
-  claim if @saga.stage is :undone(failure) {
+  // An undone return's item is in neither place but back with the shopper, after three declines.
+  claim if @saga.stage == :undone {
     times(@actions, :by_inspection(:sent_item_back)) == 1
       and on_shelf(@actions) == 0
-      and match failure {
-        :no_room => times(@actions, :by_stock(:refused_item)) == 1
-        :card_declined => times(@actions, :by_payment(:card_declined)) == 3
-      }
+      and in_back_room(@actions) == 0
+      and times(@actions, :by_payment(:card_declined)) == 3
   }
 
   // Why those stay true.
@@ -99,8 +98,16 @@ spec fn payouts(actions: [Action]) -> Int {
   actions.count(action => action is :by_payment(:paid_out(_)))
 }
 
+spec fn intakes(actions: [Action]) -> Int {
+  times(actions, :by_stock(:restocked)) + times(actions, :by_stock(:held_item))
+}
+
 spec fn on_shelf(actions: [Action]) -> Int {
   times(actions, :by_stock(:restocked)) - times(actions, :by_stock(:unstocked))
+}
+
+spec fn in_back_room(actions: [Action]) -> Int {
+  times(actions, :by_stock(:held_item)) - times(actions, :by_stock(:released_item))
 }
 
 // No attempt up to this one has paid, and the payment node will refuse them all from now on.
@@ -116,10 +123,11 @@ spec fn is_true_to(action: Action, outside: Outside) -> Bool {
   match action {
     :by_inspection(:found(condition)) => condition == outside.condition
     :by_stock(:restocked) => outside.has_room
-    :by_stock(:refused_item) => not outside.has_room
+    :by_stock(:held_item) => not outside.has_room
     :by_payment(:paid_out(_)) => outside.card_accepts
     :by_payment(:card_declined) => not outside.card_accepts
-    :by_inspection(:sent_item_back) | :by_stock(:unstocked) | :by_payment(:voided_attempt) => true
+    :by_stock(:unstocked | :released_item) => true
+    :by_inspection(:sent_item_back) | :by_payment(:voided_attempt) => true
   }
 }
 
@@ -155,7 +163,7 @@ pub fn Cluster.deliver(edit self, id: MessageId, outside: Outside) -> Turn {
   claim @sent.size >= old @sent.size and @sent[..old @sent.size] == old @sent
   claim @saga.amount == old @saga.amount
 
-  // A finding, a refusal or a decline is what the world really answered.
+  // A finding, a shelving, a hold or a decline is what the world really answered.
   claim if result.action is some(done) { is_true_to(done, outside) }
 
   // While a refund is uncertain, the coordinator does nothing until the answer about it arrives.
@@ -167,13 +175,9 @@ pub fn Cluster.deliver(edit self, id: MessageId, outside: Outside) -> Turn {
   claim if result.sent is some(next) { old @sent.size <= next < @sent.size }
 
   // There's no way back from undoing, and once a return has ended, no node does anything more.
-  claim if old @saga.stage is :undoing(failure) {
-    @saga.stage == :undoing(failure) or @saga.stage == :undone(failure)
-  }
+  claim if old @saga.stage == :undoing { @saga.stage is :undoing | :undone }
 
-  claim if old @saga.stage is :refunded | :undone(_) {
-    @saga == old @saga and result.action is none
-  }
+  claim if old @saga.stage is :refunded | :undone { @saga == old @saga and result.action is none }
 
   match @sent[id] {
     :request(request) => @serve(request, outside)

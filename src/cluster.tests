@@ -42,12 +42,21 @@ test "no late message pays or restocks after the return is undone" {
   var cluster = Cluster(25.00)
   _ = cluster.reach_refund()
   cluster.finish(card_declines)
-  expect cluster.saga.stage == :undone(:card_declined)
+  expect cluster.saga.stage == :undone
   expect cluster.actions.last_items(2) == [:by_stock(:unstocked), :by_inspection(:sent_item_back)]
 
   // The card works again, and everything that was ever sent arrives.
   for id in 0..cluster.sent.size { expect cluster.deliver(id, all_well).action is none }
-  expect cluster.saga.stage == :undone(:card_declined)
+  expect cluster.saga.stage == :undone
+}
+
+test "no late message shelves a held item, though there's room by then" {
+  (outside, stage, place): (Outside, coordinator.Stage, stock.Status) =
+    each((all_well, :refunded, :held), (card_declines, :undone, :withdrawn))
+  var cluster = Cluster(25.00)
+  cluster.finish(Outside { ..outside, has_room: false })
+  for id in 0..cluster.sent.size { expect cluster.deliver(id, all_well).action is none }
+  expect cluster.saga.stage == stage and cluster.stock == place
 }
 
 test "silence settles nothing" {
@@ -73,7 +82,7 @@ test "a damaged item stays off the shelf, though a second look would pass it" {
 test "the longest way takes all seven round trips" {
   var cluster = Cluster(25.00)
   cluster.finish(card_declines)
-  expect cluster.saga.stage == :undone(:card_declined) and cluster.sent.size == 14
+  expect cluster.saga.stage == :undone and cluster.sent.size == 14
 }
 
 // The timer runs its full time, and then 14 messages each take as long as a healthy network may.
@@ -87,7 +96,7 @@ test "the slowest recovery takes all 190 ticks" {
   var cluster = Cluster(25.00)
   expect slowest_recovery().last()?.0 == 190
   expect cluster.recover(50, slowest_recovery())
-  expect cluster.saga.stage == :undone(:card_declined)
+  expect cluster.saga.stage == :undone
 }
 
 test "a recovery has no lost message, no slow one and no early timeout" {

@@ -1,5 +1,5 @@
 // The coordinator's rules for one return: inspect it, restock it if it's fit to sell, and refund
-// it. If a step definitely fails, the saved compensations undo the earlier ones, latest first.
+// it. If the refund definitely fails, the saved compensations undo the earlier steps, latest first.
 //
 // Each rule changes the saga and returns the request to send. The saga has to be saved before the
 // request leaves, so a coordinator that restarts in `refunding` knows that the refund may have
@@ -14,9 +14,7 @@ pub const max_declines = 3
 // How many ticks the coordinator waits for an answer. It's longer than a healthy round trip.
 pub const timeout = 50
 
-pub type Failure = no_room | card_declined
-
-pub type Stage = inspecting | restocking | refunding | undoing(Failure) | refunded | undone(Failure)
+pub type Stage = inspecting | restocking | refunding | undoing | refunded | undone
 
 pub type Compensation = send_back | unstock
 
@@ -31,7 +29,7 @@ pub type Saga {
 
 pub fn Saga.new(amount: Money) -> Saga { Saga { amount } }
 
-pub fn Saga.is_settled(self) -> Bool { @stage is :refunded | :undone(_) }
+pub fn Saga.is_settled(self) -> Bool { @stage is :refunded | :undone }
 
 // What to send for a new saga, after a timeout and after a restart. It can't change the saga, so
 // silence settles nothing. Other requests are safe to repeat, but a refund is only asked about.
@@ -43,8 +41,8 @@ pub fn Saga.reminder(self) -> Request? {
     :inspecting => :to_inspection(:inspect)
     :restocking => :to_stock(:restock)
     :refunding => :to_payment(:resolve(@attempt))
-    :undoing(_) => @compensations.last().map(compensation => compensation.request())
-    :refunded | :undone(_) => none
+    :undoing => @compensations.last().map(compensation => compensation.request())
+    :refunded | :undone => none
   }
 }
 
@@ -63,16 +61,14 @@ pub fn Saga.handle(edit self, reply: Reply) -> Request? {
       @stage = :restocking
       :to_stock(:restock)
     }
-    (:restocking, :from_stock(:shelved)) => {
+    (:restocking, :from_stock(:shelved | :held)) => {
       @compensations.push(:unstock)
       @submit_refund()
     }
-    (:restocking, :from_stock(:no_room)) => @undo_next(:no_room)
     (:refunding, :from_payment(status)) if status.attempt == @attempt => @learn(status.outcome)
-    (:undoing(failure), _)
-        if @compensations.last() is some(next) and next.is_confirmed_by(reply) => {
+    (:undoing, _) if @compensations.last() is some(next) and next.is_confirmed_by(reply) => {
       _ = @compensations.pop()
-      @undo_next(failure)
+      @undo_next()
     }
     else => none
   }
@@ -93,13 +89,13 @@ fn Saga.learn(edit self, outcome: payment.Outcome) -> Request? {
     :voided => @submit_refund()
     :declined => {
       @declines += 1
-      if @declines < max_declines { @submit_refund() } else { @undo_next(:card_declined) }
+      if @declines < max_declines { @submit_refund() } else { @undo_next() }
     }
   }
 }
 
-fn Saga.undo_next(edit self, failure: Failure) -> Request? {
-  @stage = if @compensations.is_empty() { :undone(failure) } else { :undoing(failure) }
+fn Saga.undo_next(edit self) -> Request? {
+  @stage = if @compensations.is_empty() { :undone } else { :undoing }
   @reminder()
 }
 

@@ -24,12 +24,11 @@ test "a damaged item skips the shelf" {
   expect saga.compensations == [:send_back]
 }
 
-test "an item that there's no room for goes back to the shopper" {
+test "an item that's held is refunded just as a shelved one is" {
   var saga = Saga(25.00)
   _ = saga.handle(:from_inspection(:inspected(:fit)))
-  expect saga.handle(:from_stock(:no_room)) == :to_inspection(:send_back)
-  expect saga.handle(:from_inspection(:sent_back)) is none
-  expect saga.stage == :undone(:no_room)
+  expect saga.handle(:from_stock(:held)) == :to_payment(:refund(1, 25.00))
+  expect saga == refunding()
 }
 
 test "voided attempts are retried without limit" {
@@ -45,18 +44,18 @@ test "the third decline undoes the steps, latest first" {
   expect saga.handle(answer(1, :declined)) == :to_payment(:refund(2, 25.00))
   expect saga.handle(answer(2, :declined)) == :to_payment(:refund(3, 25.00))
   expect saga.handle(answer(3, :declined)) == :to_stock(:unstock)
-  expect saga.handle(:from_stock(:shelved)) is none
+  expect saga.handle(:from_stock(each(:shelved, :held))) is none
   expect saga.reminder() == :to_stock(:unstock)
   expect saga.handle(:from_stock(:withdrawn)) == :to_inspection(:send_back)
   expect saga.handle(:from_stock(:withdrawn)) is none and not saga.is_settled()
   expect saga.handle(:from_inspection(:sent_back)) is none
-  expect saga.stage == :undone(:card_declined)
+  expect saga.stage == :undone
 }
 
 test "an old answer says nothing about the current attempt" {
   var saga = refunding()
   _ = saga.handle(answer(1, :declined))
   before = copy saga
-  expect saga.handle(each(answer(1, :declined), :from_stock(:shelved))) is none
+  expect saga.handle(each(answer(1, :declined), :from_stock(:shelved), :from_stock(:held))) is none
   expect saga == before
 }

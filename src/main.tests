@@ -110,7 +110,7 @@ test "the example file's returns end the same way under any seed" with scenarios
     expect lines[1].starts_with("lamp ") and lines[1].ends_with("refunded")
     expect lines[2].starts_with("teapot ") and lines[2].ends_with("refunded")
     expect lines[3].starts_with("boots ") and lines[3].ends_with("refunded")
-    expect lines[4].starts_with("sofa ") and lines[4].ends_with("undone: no room")
+    expect lines[4].starts_with("sofa ") and lines[4].ends_with("refunded")
     expect lines[5].starts_with("radio ") and lines[5].ends_with("undone: card declined")
   })
 }

@@ -6,13 +6,12 @@ import ./returns { Return }
 import ./simulation { Plan, Record }
 
 pub table describe_stage(stage: Stage) -> Str {
-  :inspecting             => "inspecting"
-  :restocking             => "restocking"
-  :refunding              => "refunding"
-  :undoing(_)             => "undoing"
-  :refunded               => "refunded"
-  :undone(:no_room)       => "undone: no room"
-  :undone(:card_declined) => "undone: card declined"
+  :inspecting => "inspecting"
+  :restocking => "restocking"
+  :refunding  => "refunding"
+  :undoing    => "undoing"
+  :refunded   => "refunded"
+  :undone     => "undone: card declined"
 }
 
 pub fn endings(items: [Return], records: [Record]) -> Text {

@@ -52,7 +52,7 @@ pub fn parse(text: Str) -> List<Return> {
 pub fn Return.outside(self, so_far: [Action]) -> Outside {
   Outside {
     condition: @condition,
-    has_room: not @shelf_full or so_far.has(:by_stock(:refused_item)),
+    has_room: not @shelf_full or so_far.has(:by_stock(:held_item)),
     card_accepts: so_far.count(action => action == :by_payment(:card_declined)) >= @declines,
   }
 }

@@ -18,18 +18,20 @@ fn history(plan: Plan, items: [Return]) -> List<(Tick, Event)> {
 // What a store with one clerk and no network would do with a return.
 fn by_hand(item: Return) -> (Stage, List<Action>) {
   var done: List<Action> = [:by_inspection(:found(item.condition))]
-  if item.condition == :fit and item.shelf_full {
-    return (:undone(:no_room), done + [:by_stock(:refused_item), :by_inspection(:sent_item_back)])
+  if item.condition == :fit {
+    done.push(if item.shelf_full { :by_stock(:held_item) } else { :by_stock(:restocked) })
   }
 
-  if item.condition == :fit { done.push(:by_stock(:restocked)) }
   for _ in 0..min(item.declines, 3) { done.push(:by_payment(:card_declined)) }
   if item.declines < 3 {
     return (:refunded, done + [:by_payment(:paid_out(item.amount))])
   }
 
-  if item.condition == :fit { done.push(:by_stock(:unstocked)) }
-  (:undone(:card_declined), done + [:by_inspection(:sent_item_back)])
+  if item.condition == :fit {
+    done.push(if item.shelf_full { :by_stock(:released_item) } else { :by_stock(:unstocked) })
+  }
+
+  (:undone, done + [:by_inspection(:sent_item_back)])
 }
 
 // Faults may add voided attempts and take time, and change nothing else.
@@ -336,7 +338,7 @@ fn hard_refund_cases(item: Return, past: [(Tick, Happening)]) -> List<Count> {
       }
       :refund(_, _) => if not is_new {
         met.push(:refused)
-        if before.saga.stage is :undone(_) { met.push(:refused_undone) }
+        if before.saga.stage == :undone { met.push(:refused_undone) }
       }
     }
   }

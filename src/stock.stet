@@ -1,17 +1,17 @@
-// The stock node's rules for one return. It decides once whether to shelve the item, and takes it
-// off the shelf again if it's told to.
+// The stock node's rules for one return. It takes the item in once, onto the shelf or, if there's
+// no room, into the back room. It takes the item out again if it's told to.
 
 pub type Request = restock | unstock
 
-// What the node saves, and its answer to every request. A refusal and a withdrawal are saved so
-// that a late copy of `restock` can't shelve an item that has gone back to the shopper.
-pub type Status = unseen | shelved | no_room | withdrawn
+// What the node saves, and its answer to every request. A hold and a withdrawal are saved so that a
+// late copy of `restock` can't shelve an item that's in the back room or back with the shopper.
+pub type Status = unseen | shelved | held | withdrawn
 
-pub type Action = restocked | refused_item | unstocked
+pub type Action = restocked | unstocked | held_item | released_item
 
 pub fn Status.handle(edit self, request: Request, has_room: Bool) -> Action? {
-  // Only the first request that the node ever sees can shelve the item.
-  claim if result == :restocked { old self == :unseen }
+  // Only the first request that the node ever sees can shelve or hold the item.
+  claim if result is some(:restocked | :held_item) { old self == :unseen }
   claim self != :unseen
 
   (status, action) = transition(self, request, has_room)
@@ -21,8 +21,9 @@ pub fn Status.handle(edit self, request: Request, has_room: Bool) -> Action? {
 
 table transition(status: Status, request: Request, has_room: Bool) -> (Status, Action?) {
   :unseen  | :restock | true  => (:shelved, :restocked)
-  :unseen  | :restock | false => (:no_room, :refused_item)
+  :unseen  | :restock | false => (:held, :held_item)
   _        | :restock | _     => (status, none)
   :shelved | :unstock | _     => (:withdrawn, :unstocked)
+  :held    | :unstock | _     => (:withdrawn, :released_item)
   _        | :unstock | _     => (:withdrawn, none)
 }

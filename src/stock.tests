@@ -6,14 +6,16 @@ test "an item is shelved once and withdrawn once" {
   expect status.handle(each(Request.all), true) is none and status == :withdrawn
 }
 
-test "a refusal stands after room is made" {
+test "an item is held once and withdrawn once, and isn't shelved when room is made" {
   var status = Status.unseen
-  expect status.handle(:restock, false) == :refused_item
-  expect status.handle(:restock, true) is none and status == :no_room
+  expect status.handle(:restock, false) == :held_item
+  expect status.handle(:restock, each(true, false)) is none and status == :held
+  expect status.handle(:unstock, each(true, false)) == :released_item
+  expect status.handle(each(Request.all), each(true, false)) is none and status == :withdrawn
 }
 
-test "a withdrawal that comes first keeps the item off the shelf" {
+test "a withdrawal that comes first keeps the item off the shelf and out of the back room" {
   var status = Status.unseen
   expect status.handle(:unstock, true) is none
-  expect status.handle(:restock, true) is none and status == :withdrawn
+  expect status.handle(:restock, each(true, false)) is none and status == :withdrawn
 }

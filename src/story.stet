@@ -56,7 +56,7 @@ fn quote(message: Message) -> Text {
     :reply(:from_inspection(:unseen)) => "unseen"
     :reply(:from_inspection(:inspected(condition))) => condition.name
     :reply(:from_inspection(:sent_back)) => "sent back"
-    :reply(:from_stock(status)) => status.name.replace("_", " ")
+    :reply(:from_stock(status)) => status.name
     :reply(:from_payment(status)) => "#{status.attempt} {status.outcome.name}"
   }
 
@@ -68,8 +68,9 @@ fn describe_action(action: Action) -> Text {
     :by_inspection(:found(condition)) => "finds the item {condition.name}"
     :by_inspection(:sent_item_back) => "sends the item back to the shopper"
     :by_stock(:restocked) => "shelves the item"
-    :by_stock(:refused_item) => "has no room"
     :by_stock(:unstocked) => "takes the item off the shelf"
+    :by_stock(:held_item) => "holds the item in the back room"
+    :by_stock(:released_item) => "takes the item out of the back room"
     :by_payment(:paid_out(amount)) => "PAYS {amount}"
     :by_payment(:card_declined) => "the card declines"
     :by_payment(:voided_attempt) => "voids the attempt"

@@ -38,7 +38,7 @@ test "a hard case is counted only when it happens" {
     ([payment, old_question, question, question], [1, 0, 0]),
     ([payment, :missed(:request(:to_payment(:resolve(2))))], [0, 0, 0]),
     ([payment, :settled(:refunded), question], [1, 0, 0]),
-    ([:settled(:undone(:card_declined)), old_question, refund], [0, 1, 1]),
+    ([:settled(:undone), old_question, refund], [0, 1, 1]),
   )
   var tally = Tally()
   tally.observe(:of_return(0, :opened))

@@ -4,7 +4,7 @@ part of cluster
 
 // `outside` has the world's answers for each round trip, which may be any.
 pub fn Cluster.settle_undisturbed(edit self, outside: [Outside; 7]) {
-  claim @saga.stage is :refunded | :undone(_)
+  claim @saga.stage is :refunded | :undone
 
   var next = @remind()
   for trip in 0..7 {
@@ -30,8 +30,8 @@ spec fn round_trips_left(cluster: Cluster, next: Message) -> Int? {
       6 - saga.declines
     (:refunding, :request(:to_payment(:refund(attempt, _))))
       if attempt == saga.attempt and attempt > cluster.payment.attempt => 5 - saga.declines
-    (:undoing(_), :request(:to_stock(:unstock))) if saga.compensations.size == 2 => 2
-    (:undoing(_), :request(:to_inspection(:send_back))) => 1
+    (:undoing, :request(:to_stock(:unstock))) if saga.compensations.size == 2 => 2
+    (:undoing, :request(:to_inspection(:send_back))) => 1
     else => none
   }
 }

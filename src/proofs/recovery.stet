@@ -24,7 +24,7 @@ fn Deadlines.any_before(self, now: Tick) -> Bool {
 // deadline, or time the coordinator out early. The timer starts with `timer` ticks left.
 pub fn Cluster.recover(edit self, timer: Tick, schedule: [(Tick, Happening)]) -> Bool {
   require timer <= coordinator.timeout
-  claim if result { @saga.stage is :refunded | :undone(_) }
+  claim if result { @saga.stage is :refunded | :undone }
 
   var deadlines = Deadlines { timer: if @saga.is_settled() { none } else { timer } }
   spec var awaited: MessageId? = none
@@ -60,7 +60,7 @@ pub fn Cluster.recover(edit self, timer: Tick, schedule: [(Tick, Happening)]) ->
 
 // `awaited` is the request or the answer that the saga is waiting for, once one has been sent.
 spec fn is_on_time(cluster: Cluster, deadlines: Deadlines, awaited: MessageId?) -> Bool {
-  if cluster.saga.stage is :refunded | :undone(_) { return true }
+  if cluster.saga.stage is :refunded | :undone { return true }
   timer = deadlines.timer else return false
   id = awaited else return timer <= coordinator.timeout
   due = deadlines.arrivals.get(id) else return false
@@ -81,8 +81,8 @@ spec fn trips_left(cluster: Cluster) -> Int {
     :inspecting => 7
     :restocking => 6
     :refunding => 5 - saga.declines + one_if(may_be_voided)
-    :undoing(_) => saga.compensations.size
-    :refunded | :undone(_) => 0
+    :undoing => saga.compensations.size
+    :refunded | :undone => 0
   }
 }
 
@@ -91,12 +91,12 @@ spec fn is_awaited(saga: Saga, message: Message) -> Bool {
   match (saga.stage, message) {
     (:inspecting, :request(:to_inspection(:inspect)) | :reply(:from_inspection(:inspected(_)))) =>
       true
-    (:restocking, :request(:to_stock(:restock)) | :reply(:from_stock(:shelved | :no_room))) => true
+    (:restocking, :request(:to_stock(:restock)) | :reply(:from_stock(:shelved | :held))) => true
     (:refunding, :request(:to_payment(request))) => request.attempt() == saga.attempt
     (:refunding, :reply(:from_payment(status))) => status.attempt == saga.attempt
-    (:undoing(_), :request(:to_stock(:unstock)) | :reply(:from_stock(:withdrawn))) =>
+    (:undoing, :request(:to_stock(:unstock)) | :reply(:from_stock(:withdrawn))) =>
       saga.compensations.size == 2
-    (:undoing(_), :request(:to_inspection(:send_back)) | :reply(:from_inspection(:sent_back))) =>
+    (:undoing, :request(:to_inspection(:send_back)) | :reply(:from_inspection(:sent_back))) =>
       saga.compensations.size == 1
     else => false
   }
