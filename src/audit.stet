@@ -32,7 +32,7 @@ pub fn Conduct.observe(edit self, step: Step) {
       if message is :request(:to_payment(:refund(attempt, _))) => :in_doubt(attempt)
     (:in_doubt(attempt), :sent(:request(request), _) | :unsent(:request(request)))
       if request != :to_payment(:resolve(attempt)) => :acted_in_doubt
-    (:in_doubt(_), :settled(_)) => :acted_in_doubt
+    (:in_doubt(_), :settled(_, _)) => :acted_in_doubt
     (:in_doubt(attempt), :delivered(:reply(:from_payment(status)), _))
       if status.attempt == attempt => :sure
     else => self

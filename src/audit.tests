@@ -88,8 +88,8 @@ fn moves() -> List<Step> {
     :unsent(refund(3)),
     :sent(:request(:to_stock(:unstock)), [5]),
     :sent(:request(:to_inspection(:send_back)), [5]),
-    :settled(:refunded),
-    :settled(undone),
+    :settled(:refunded, :shelved),
+    :settled(undone, :withdrawn),
   ]
 }
 

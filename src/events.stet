@@ -3,6 +3,7 @@ import ./cluster { Action }
 import ./coordinator { Stage }
 import ./messages { Message, Node }
 import ./network { Tick }
+import ./stock
 
 pub type Event = of_return(index: Size, Step) | crashed(Node) | restarted(Node) | faults_stopped
 
@@ -14,4 +15,4 @@ pub type Step =
   | missed(Message)  // It reached a node that was down.
   | timed_out
   | resumed  // The coordinator found it unsettled after a restart.
-  | settled(Stage)
+  | settled(Stage, stock.Status)

@@ -110,7 +110,7 @@ test "the example file's returns end the same way under any seed" with scenarios
     expect lines[1].starts_with("lamp ") and lines[1].ends_with("refunded")
     expect lines[2].starts_with("teapot ") and lines[2].ends_with("refunded")
     expect lines[3].starts_with("boots ") and lines[3].ends_with("refunded")
-    expect lines[4].starts_with("sofa ") and lines[4].ends_with("refunded")
+    expect lines[4].starts_with("sofa ") and lines[4].ends_with("refunded: item held")
     expect lines[5].starts_with("radio ") and lines[5].ends_with("undone: card declined")
   })
 }
@@ -132,6 +132,26 @@ test "an old question isn't counted as a doubtful payment" with scenarios {
   with_tool(() => {
     output = output_for([lamp], "--seed {seed} --crashes 0")
     expect total(output, "refunds asked about that had been paid") == expected
+  })
+}
+
+test "only a fit item that's refunded with the shelf full ends as held" with scenarios {
+  (condition, shelf_full, declines) = (each("fit", "damaged"), each(true, false), each(0..=4))
+  is_held = condition == "fit" and shelf_full and declines < 3
+  ending = if is_held {
+    "refunded: item held"
+  } else if declines < 3 {
+    "refunded"
+  } else {
+    "undone: card declined"
+  }
+
+  with_tool(() => {
+    output = output_for(["rug,9.00,{condition},{shelf_full},{declines}"], "--trace")
+    expect output.count("SETTLED, {ending}\n") == 1 and output.count("  {ending}\n") == 1
+    expect total(output, "returns refunded") == if declines < 3 { 1 } else { 0 }
+    expect total(output, "of those, with the item held in the back room")
+      == if is_held { 1 } else { 0 }
   })
 }
 

@@ -4,14 +4,16 @@ import ./audit { Conduct }
 import ./coordinator { Stage }
 import ./returns { Return }
 import ./simulation { Plan, Record }
+import ./stock
 
-pub table describe_stage(stage: Stage) -> Str {
-  :inspecting => "inspecting"
-  :restocking => "restocking"
-  :refunding  => "refunding"
-  :undoing    => "undoing"
-  :refunded   => "refunded"
-  :undone     => "undone: card declined"
+pub table describe_stage(stage: Stage, stocked: stock.Status) -> Str {
+  :inspecting | _     => "inspecting"
+  :restocking | _     => "restocking"
+  :refunding  | _     => "refunding"
+  :undoing    | _     => "undoing"
+  :refunded   | :held => "refunded: item held"
+  :refunded   | _     => "refunded"
+  :undone     | _     => "undone: card declined"
 }
 
 pub fn endings(items: [Return], records: [Record]) -> Text {
@@ -24,7 +26,7 @@ pub fn endings(items: [Return], records: [Record]) -> Text {
       item.condition.name,
       "{record.actions.count(action => action is :by_payment(_))}",
       if record.settled_at is some(tick) { "{tick}" } else { "never" },
-      if record.stage is some(stage) { describe_stage(stage) } else { "not opened" },
+      if record.stage is some(stage) { describe_stage(stage, record.stock) } else { "not opened" },
     ])
   }
 

@@ -6,6 +6,7 @@ import ./events { Event, Step }
 import ./messages { Node }
 import ./network { Faults, Tick }
 import ./returns { Return }
+import ./stock
 
 // A crashed node is down for up to this long.
 const max_downtime = 300
@@ -17,7 +18,12 @@ const cutoff = 5_000
 pub data Plan { seed: Int, faults: Faults = Faults {}, crashes: u32 = 0, faults_stop: u32 }
 
 // How a return ended up.
-pub data Record { stage: Stage? = none, settled_at: Tick? = none, actions: List<Action> = [] }
+pub data Record {
+  stage: Stage? = none,
+  stock: stock.Status = :unseen,
+  settled_at: Tick? = none,
+  actions: List<Action> = [],
+}
 
 type Task =
   | open(index: Size)
@@ -159,7 +165,7 @@ fn Simulation.deliver(edit self, index: Size, id: MessageId) {
   if @clusters[index].saga.is_settled() and not @settled_at.has(index) {
     @settled_at[index] = @now
     _ = @timers.swap_remove(index)
-    @note(index, :settled(@clusters[index].saga.stage))
+    @note(index, :settled(@clusters[index].saga.stage, @clusters[index].stock))
   }
 
   if turn.sent is some(next) { @send(index, next) }
@@ -188,5 +194,10 @@ fn Simulation.note(edit self, index: Size, take step: Step) {
 
 fn Simulation.record(self, index: Size) -> Record {
   opened = @clusters.get(index) else return Record {}
-  Record { stage: opened.saga.stage, settled_at: @settled_at.get(index), actions: opened.actions }
+  Record {
+    stage: opened.saga.stage,
+    stock: opened.stock,
+    settled_at: @settled_at.get(index),
+    actions: opened.actions,
+  }
 }

@@ -134,7 +134,7 @@ test "a node that's down neither hears nor speaks, and none crashes once the fau
       :of_return(_, :sent(message, _) | :unsent(message)) => expect not down.has(message.sender())
       :of_return(_, :delivered(message, _)) => expect not down.has(message.recipient())
       :of_return(_, :missed(message)) => expect down.has(message.recipient())
-      :of_return(_, :opened | :timed_out | :resumed | :settled(_)) =>
+      :of_return(_, :opened | :timed_out | :resumed | :settled(_, _)) =>
         expect not down.has(:coordinator)
       :faults_stopped => {}
     }
@@ -152,7 +152,7 @@ test "the coordinator times out 50 ticks after its latest request, unless it set
     match event {
       :of_return(index, :sent(:request(_), _)) => timers[index] = tick + 50
       :of_return(index, :timed_out) => expect timers.swap_remove(index) == tick
-      :of_return(index, :settled(_)) => _ = timers.swap_remove(index)
+      :of_return(index, :settled(_, _)) => _ = timers.swap_remove(index)
       :crashed(:coordinator) => timers.clear()
       else => {}
     }
@@ -239,7 +239,7 @@ fn happenings(seen: [(Tick, Event)], index: Size, item: Return) -> List<(Tick, H
         found.push((tick, :arrival(id, item.outside(done))))
         if action is some(new) { done.push(new) }
       }
-      :missed(_) | :settled(_) => {}
+      :missed(_) | :settled(_, _) => {}
     }
   }
 

@@ -31,7 +31,7 @@ fn describe_step(tick: Tick, step: Step) -> Text {
     :missed(message) => "{message.recipient().name} is down, and misses {quote(message)}"
     :timed_out => "coordinator times out"
     :resumed => "coordinator resumes the return"
-    :settled(stage) => "SETTLED, {report.describe_stage(stage)}"
+    :settled(stage, stocked) => "SETTLED, {report.describe_stage(stage, stocked)}"
   }
 }
 

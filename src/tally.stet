@@ -6,6 +6,7 @@ import ./network
 
 pub table Count  | label: Str {
   refunded       | "returns refunded"
+  held           | "of those, with the item held in the back room"
   undone         | "returns undone"
   sent           | "messages sent"
   lost           | "messages lost"
@@ -62,8 +63,11 @@ fn Tally.observe_step(edit self, index: Size, step: Step) {
       @counts.increment(:refused)
       if @progress[index] == :undone { @counts.increment(:refused_undone) }
     }
-    :settled(:refunded) => @counts.increment(:refunded)
-    :settled(_) => {
+    :settled(:refunded, stocked) => {
+      @counts.increment(:refunded)
+      if stocked == :held { @counts.increment(:held) }
+    }
+    :settled(_, _) => {
       @progress[index] = :undone
       @counts.increment(:undone)
     }

@@ -10,7 +10,7 @@ test "a healthy run meets no hard case" {
     Return { name: "rug", amount: 9.00, declines: 3 },
   ]
   _ = simulation.run(Plan { seed: 1, faults_stop: 0 }, items, (_, event) => tally.observe(event))
-  expect Count.all.map(count => tally.of(count)) == [1, 1, 6 + 14, 0, 0, 0, 0, 0, 0, 0, 0, 0]
+  expect Count.all.map(count => tally.of(count)) == [1, 0, 1, 6 + 14, 0, 0, 0, 0, 0, 0, 0, 0, 0]
 }
 
 test "stormy runs meet every hard case" {
@@ -37,8 +37,8 @@ test "a hard case is counted only when it happens" {
     ([payment, old_question, old_question], [0, 0, 0]),
     ([payment, old_question, question, question], [1, 0, 0]),
     ([payment, :missed(:request(:to_payment(:resolve(2))))], [0, 0, 0]),
-    ([payment, :settled(:refunded), question], [1, 0, 0]),
-    ([:settled(:undone), old_question, refund], [0, 1, 1]),
+    ([payment, :settled(:refunded, :shelved), question], [1, 0, 0]),
+    ([:settled(:undone, :withdrawn), old_question, refund], [0, 1, 1]),
   )
   var tally = Tally()
   tally.observe(:of_return(0, :opened))
