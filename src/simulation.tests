@@ -55,6 +55,38 @@ test "whatever the faults, each return ends as it would by hand" (
   expect_same_as_by_hand(Plan { seed, faults, crashes, faults_stop }, returns.generate(seed, 12))
 }
 
+// An event as it would have been if the item had been shelved, and not held.
+fn as_if_shelved(event: Event) -> Event {
+  :of_return(index, step) = event else return event
+  held = Message.reply(:from_stock(:held))
+  shelved = Message.reply(:from_stock(:shelved))
+  :of_return(index, match step {
+    :sent(message, travel_times) if message == held => :sent(shelved, travel_times)
+    :unsent(message) if message == held => :unsent(shelved)
+    :missed(message) if message == held => :missed(shelved)
+    :delivered(message, none) if message == held => :delivered(shelved, none)
+    :delivered(message, some(:by_stock(:held_item))) => :delivered(message, :by_stock(:restocked))
+    :delivered(message, some(:by_stock(:released_item))) =>
+      :delivered(message, :by_stock(:unstocked))
+    :settled(stage, :held) => :settled(stage, :shelved)
+    else => step
+  })
+}
+
+test "a full shelf changes no tick, message or refund, but only where the item is put" (
+  seed: Int,
+  faults: Faults,
+  crashes: u8,
+  faults_stop: ShortTime,
+  is_full: [Bool; 6],
+) {
+  plan = Plan { seed, faults, crashes, faults_stop }
+  roomy = returns.generate(seed, 6).map(item => Return { ..item, shelf_full: false })
+  crowded = List.filled_by(6, at => Return { ..roomy[at], shelf_full: is_full[at] })
+  expect history(plan, crowded).map(((tick, event)) => (tick, as_if_shelved(event)))
+    == history(plan, roomy)
+}
+
 // A copy of a message that's on its way, with its return and the tick at which it should arrive.
 data Due { at: Tick, index: Size, message: Message }
 
