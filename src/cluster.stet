@@ -46,6 +46,19 @@ pub type Cluster {
   claim intakes(@actions) <= 1
   claim intakes(@actions) == 0 or findings(@actions, :damaged) == 0
 
+  // It's only taken from where it was put, and only sent back once it's in neither place.
+  claim on_shelf(@actions) >= 0 and in_back_room(@actions) >= 0
+  claim if times(@actions, :by_inspection(:sent_item_back)) > 0 {
+    on_shelf(@actions) == 0 and in_back_room(@actions) == 0
+  }
+
+  // The stock node's record, which an ending's words come from, says where the item really is.
+  claim (@stock == :held) == (in_back_room(@actions) == 1)
+
+  // The card alone decides the ending, whatever the shelf answered.
+  claim if @saga.stage is :undoing | :undone { times(@actions, :by_payment(:card_declined)) == 3 }
+  claim if @saga.stage == :refunded { times(@actions, :by_payment(:card_declined)) < 3 }
+
   // Once any undoing has begun, nothing has been paid. This holds at every later moment too.
   claim if @saga.stage is :undoing | :undone
       or times(@actions, :by_stock(:unstocked)) > 0
@@ -71,12 +84,11 @@ pub type Cluster {
       and on_shelf(@actions) + in_back_room(@actions) == findings(@actions, :fit)
   }
 
-  // An undone return's item is in neither place but back with the shopper, after three declines.
+  // An undone return's item is in neither place, but back with the shopper.
   claim if @saga.stage == :undone {
     times(@actions, :by_inspection(:sent_item_back)) == 1
       and on_shelf(@actions) == 0
       and in_back_room(@actions) == 0
-      and times(@actions, :by_payment(:card_declined)) == 3
   }
 
   // Why those stay true.

@@ -74,6 +74,17 @@ pub fn Saga.handle(edit self, reply: Reply) -> Request? {
   }
 }
 
+// The coordinator does just the same for a held item as for a shelved one, at any stage.
+claim every saga: Saga {
+  on_hearing(saga, :from_stock(:held)) == on_hearing(saga, :from_stock(:shelved))
+}
+
+spec fn on_hearing(saga: Saga, reply: Reply) -> (Saga, Request?) {
+  var after = copy saga
+  request = after.handle(reply)
+  (after, request)
+}
+
 fn Saga.submit_refund(edit self) -> Request {
   @stage = :refunding
   @attempt += 1
