@@ -1,8 +1,9 @@
 # Returned goods refund saga
 
-A coordinator has each returned item inspected, restocked if it's fit to sell, and refunded. If a
-step definitely fails, it undoes the earlier ones. The four nodes run on a simulated network that
-loses, delays and repeats messages while they crash and restart. A seed repeats a run exactly.
+A coordinator has each returned item inspected, restocked if it's fit to sell, and refunded. If the
+shelf is full, the item is held in the back room and the refund goes ahead. If the card declines
+three times, the coordinator undoes the earlier steps. The four nodes run on a simulated network
+that loses, delays and repeats messages while they crash and restart. A seed repeats a run exactly.
 
 ## Running it
 
@@ -33,7 +34,7 @@ after `| head`, ends it quietly with 141.
 | Node | Step | Compensation | What it saves |
 |-|-|-|-|
 | inspection | find the item fit or damaged | send it back to the shopper | its first finding, or that the item has gone back |
-| stock | shelve a fit item | take it off the shelf | shelved, no room or withdrawn |
+| stock | shelve a fit item, or hold it if there's no room | take it off the shelf or out of the back room | shelved, held or withdrawn |
 | payment | pay a numbered attempt | none, as it's last | its latest attempt, and how that ended |
 | coordinator | | | the amount, the stage, the compensations, the attempt and the declines |
 
@@ -54,17 +55,21 @@ take a node's action and its saving to be one write. A crash is then a lost mess
 a timeout.
 
 - It's refunded at most once, and only for the amount that it was opened with.
-- Its item is restocked at most once, and never if it was found damaged.
+- Its item is shelved or held at most once, never both, and never if it was found damaged. It's
+  shelved only if there was room, and held only if there was none.
+- A full shelf never decides its refund. The coordinator does the same for a held item as for a
+  shelved one, and the undoing begins only when the card has really declined three times.
 - Once its undoing has begun, it hasn't paid out and never will.
 - While a refund is uncertain, the coordinator only asks about it, and only the payment node's
   answer about that attempt moves it on. No retry or compensation is sent until every earlier
   attempt is closed and unpaid.
-- If it ends refunded, the money was paid and the store kept the item, on the shelf if it's fit. If
-  it ends undone, the item is off the shelf and back with the shopper, and the shelf really had no
-  room or the card really declined three times.
+- If it ends refunded, the money was paid and the store kept the item, on the shelf or in the back
+  room if it's fit. If it ends undone, the item is in neither, and is back with the shopper.
+- Its item is only taken from where it was put, and only sent back once it's in neither place. The
+  stock node's record says "held" just while the item is in the back room.
 - What a node records is what the inspector, the shelf or the card answered it.
 - A return that's being undone can only end undone. Once a return has ended, no message changes its
-  ending, or makes a node pay, shelve or do anything but answer.
+  ending, or makes a node pay, shelve, hold or do anything but answer.
 - Once the network is healthy and every node is up, it settles within 190 ticks: one timeout and
   seven round trips. That's from any state that faults can leave it in, and whichever late or
   repeated messages arrive meanwhile. Healthy means that each new message arrives within 10 ticks,
@@ -84,7 +89,7 @@ The limits in package.stet keep the clock and unseeded random numbers out of the
 ## What's only tested or checked
 
 Every run is audited for rules 1 to 6 of NOTES.md, and that's what "no rule was broken" means. The
-audit compares each payment and restocking with the return as it was given. It follows the
+audit compares each payment, shelving and hold with the return as it was given. It follows the
 coordinator's messages, to see that nothing is retried, reversed or settled while a refund is
 uncertain. And it allows 500 ticks to settle after the faults stop, which covers the 300 that a
 node may take to restart and the 190 above. It doesn't run a seed twice to check rule 7.
@@ -92,9 +97,12 @@ node may take to restart and the 190 above. It doesn't run a seed twice to check
 The rest is only tested:
 
 - Faults change no ending: tests compare each one with what a clerk would do by hand.
+- A full shelf changes no tick or message of a whole run, apart from the words for holding an item.
 - The simulator delivers each copy of a message at its planned tick, and no other. Its timers,
   crashes and restarts keep to NOTES.md, it keeps returns apart, and a seed repeats its run.
 - Each option reaches the simulation, and causes its own fault and no other.
 - The audit catches each harm in forged runs, and the command then names the seed and exits with 1.
+- The totals about refunds count just the hard cases that the payment node met, and a return is
+  printed and counted as "item held" just if it was refunded with its item in the back room.
 - Reading the file, which includes refusing a return that's listed twice, and all that's printed.
 - A run's time grows about in step with its events.
