@@ -1,30 +1,45 @@
 # Notes
 
 ## Rules that must always hold
-1. Nobody is refunded twice, or for the wrong amount.
+1. A refunded shopper gets exactly the amount, once, in card money and credit together. The gift
+   part never goes to the card, and the rest becomes credit only by consent, after three declines.
 2. An item is shelved or held at most once, never both, and never if it's damaged, however late a
    request arrives.
-3. A return that has been undone never pays out, however late a request arrives.
+3. A return that has been undone never pays out or gets credit, and no settled return has any credit
+   reserved, however late a request arrives.
 4. Once a refund may have been submitted, nothing is retried or reversed until the payment node
-   has said how it ended. Silence settles nothing.
+   has said how it ended, and no credit is reserved, issued or freed. Silence settles nothing.
 5. A return ends all done or all undone: the shopper has the money or the item, and never both. A
    refunded fit item is on the shelf or in the back room, and an undone one is in neither.
 6. Every return settles once the faults stop.
 7. The same seed and options give the same run.
 8. A full shelf never decides whether a shopper is refunded.
+9. Credit is reserved before it's issued, is never issued over the limit, and is never taken back.
 
 ## Other rules
 - A damaged item is refunded in full. It's neither shelved nor held, whatever `shelf_full` says.
 - If there's no room when the stock node first looks, it holds a fit item in the back room, and the
   refund goes ahead with the same ticks and messages as for a shelved one. The item isn't shelved
   later, though the shelf gains room. Staff move it, outside this program.
-- A refunded return whose item is held ends "refunded: item held". It counts under "returns
-  refunded", and again in the total below that. An undone one counts in neither, held or not.
+- A refunded return whose item is held ends "refunded: item held", or "refunded: 20.00 as credit,
+  item held". It counts under "returns refunded", and again in the total below that. An undone one
+  counts in neither, held or not.
 - An item isn't sold before its refund is paid, so it's always there to take out again. It may wait
   for as long as the faults last.
-- Three declines are the only definite failure. The item is then taken off the shelf or out of the
-  back room, and only after that sent back. A silent node never undoes a return.
-- A refund has no compensation. It's the last step, so no later one can fail.
+- A gift part is reserved as credit before the card is tried, and issued once the card has paid the
+  rest. If it's the whole amount, the card isn't tried. It needs no consent.
+- After three declines, a shopper who takes credit has the whole amount reserved, in place of any
+  gift part, and then issued.
+- There are two definite failures: credit that's refused, and three declines for a shopper who
+  doesn't take credit. Any reservation is then freed, the item is taken off the shelf or out of the
+  back room, and only after that it's sent back. A silent node never undoes a return.
+- A refusal undoes the whole return, even if the gift part alone would fit or the card would pay the
+  rest. It ends "undone: credit refused", even if the card had declined first.
+- Credit of exactly `credit_limit` is allowed. Each return has a limit of its own, since a file
+  doesn't say which returns are one shopper's.
+- A late "reserve" never lowers a reservation, and does nothing after a refusal, an issue or an
+  "unreserve". A refusal doesn't free an earlier reservation.
+- A card refund and issued credit have no compensation. Nothing that follows them can fail.
 - A node's action and its saving are one write, and there's no separate bank.
 - A voided attempt doesn't count as a decline, and is retried without limit.
 - An undone return stays undone, even if the shelf or the card recovers.
@@ -32,20 +47,28 @@
   and a crashed node is down for up to 300.
 - Returns come in at random during the first half of the faults. One that finds the coordinator
   down is offered again every 50 ticks.
+- The credit node crashes only in a run where some return has a gift part or takes credit.
 - About half of the crashes wait until the node is about to send. The totals count one as "between
   saving and sending" only if the node had just saved something new. A crash that's aimed at a node
   that's down adds nothing. One that's aimed at a node that's waiting to crash takes the waiting
   one's place, and one that's still waiting when the faults stop is called off.
 - A refund counts as "asked about" and "paid", once, if a question about the attempt that paid
   reaches the payment node, even after the return has settled. One about an earlier attempt doesn't.
-- In a file, every column is needed, names are unique and printable, and an amount is more than 0,
-  in whole cents. One bad row refuses the whole file. With a file, `--returns` is ignored.
+- "attempts" counts only the card's. "paid to cards" and "issued as store credit" are exact sums
+  over all runs, and are printed even if they're 0.00.
+- In a file, names are unique and printable, and an amount is more than 0, in whole cents. One bad
+  row refuses the whole file. With a file, `--returns` is ignored.
+- A file has all of `gift`, `takes_credit` and `credit_limit`, with no empty cell, or has none, and
+  then nobody gets credit. Every other column is needed. A heading has to be spelled exactly, and
+  one that isn't known is ignored.
 - Two names are the same if they differ only in the spacing around their words, in invisible
   characters, or in how an accent was typed. A name with nothing visible is blank. Case matters, so
   "Lamp" and "lamp" are two returns.
 - A run breaks rule 6 if a return isn't settled 500 ticks after the faults stop, or is open again at
-  the end. It breaks rule 4 if a return settles while its refund is uncertain, too. The audit's
-  "restocked" means shelved or held.
+  the end. One that has a gift part or takes credit has 560, for three more round trips.
+- A run breaks rule 4 if a return settles while its refund is uncertain, too, or goes on before the
+  credit node has answered. The audit's "restocked" means shelved or held, and its "refunded" and
+  "paid" cover credit.
 - `--runs` above 1 prints only the totals and any broken rules, each with the seed that repeats it.
   The seed after 4294967295 is 0.
 - A run keeps every message in memory, at about 20 bytes each, and no size is refused. One that's
