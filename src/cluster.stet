@@ -1,4 +1,4 @@
-// One return's run through the four nodes: what each has saved, every message that has been sent,
+// One return's run through the five nodes: what each has saved, every message that has been sent,
 // and all that has been done to the item and the money. Each node's rules see only its own record.
 //
 // The caller plays the network. It may deliver any sent message at any time, as often as it likes
@@ -6,6 +6,7 @@
 // node saves is a message that's never delivered, one after it saves is an answer that's never
 // delivered, and a restart is a timeout.
 import ./coordinator { Saga }
+import ./credit
 import ./inspection
 import ./messages { Message, Reply, Request }
 import ./network { Tick }
@@ -18,12 +19,18 @@ part proofs/safety, proofs/progress, proofs/recovery
 pub type MessageId = Size
 
 // What the world would answer if a node asked it now. It may differ from one moment to the next.
-pub data Outside { condition: inspection.Condition, has_room: Bool, card_accepts: Bool }
+pub data Outside {
+  condition: inspection.Condition,
+  has_room: Bool,
+  card_accepts: Bool,
+  credit_limit: Money = 0,
+}
 
 pub type Action =
   | by_inspection(inspection.Action)
   | by_stock(stock.Action)
   | by_payment(payment.Action)
+  | by_credit(credit.Action)
 
 // What a node did about one message, and what it sent next.
 pub data Turn { action: Action?, sent: MessageId? }
@@ -33,6 +40,7 @@ pub type Cluster {
   pub readonly inspection: inspection.Status = :unseen,
   pub readonly stock: stock.Status = :unseen,
   pub readonly payment: payment.Status = payment.Status {},
+  pub readonly credit: credit.Status = :unseen,
   pub readonly sent: List<Message> = [],
   pub readonly actions: List<Action> = [],
 }
@@ -138,16 +146,19 @@ spec fn is_true_to(action: Action, outside: Outside) -> Bool {
     :by_stock(:held_item) => not outside.has_room
     :by_payment(:paid_out(_)) => outside.card_accepts
     :by_payment(:card_declined) => not outside.card_accepts
+    :by_credit(:reserved_credit(amount)) => amount <= outside.credit_limit
+    :by_credit(:over_limit(amount)) => amount > outside.credit_limit
     :by_stock(:unstocked | :released_item) => true
+    :by_credit(:issued_credit(_) | :freed_credit(_)) => true
     :by_inspection(:sent_item_back) | :by_payment(:voided_attempt) => true
   }
 }
 
 // The coordinator has saved a new return, and hasn't sent anything yet.
-pub fn Cluster.new(amount: Money) -> Cluster {
-  claim result.saga.amount == amount and result.actions.is_empty()
+pub fn Cluster.new(amount: Money, gift: Money = 0) -> Cluster {
+  claim result.saga.amount == amount and result.saga.gift == gift and result.actions.is_empty()
 
-  Cluster { saga: Saga(amount) }
+  Cluster { saga: Saga(amount, gift) }
 }
 
 // The coordinator has no answer to wait for: the saga is new, or its timer ran out or was lost.
@@ -175,7 +186,8 @@ pub fn Cluster.deliver(edit self, id: MessageId, outside: Outside) -> Turn {
   claim @sent.size >= old @sent.size and @sent[..old @sent.size] == old @sent
   claim @saga.amount == old @saga.amount
 
-  // A finding, a shelving, a hold or a decline is what the world really answered.
+  // A finding, a shelving, a hold, a decline, a reservation or a refusal is what the world really
+  // answered.
   claim if result.action is some(done) { is_true_to(done, outside) }
 
   // While a refund is uncertain, the coordinator does nothing until the answer about it arrives.
@@ -212,6 +224,10 @@ fn Cluster.serve(edit self, request: Request, outside: Outside) -> Turn {
     :to_payment(asked) => {
       done = @payment.handle(asked, outside.card_accepts)
       (done.map(what => Action.by_payment(what)), :from_payment(@payment))
+    }
+    :to_credit(asked) => {
+      done = @credit.handle(asked, outside.credit_limit)
+      (done.map(what => Action.by_credit(what)), :from_credit(@credit))
     }
   }
 

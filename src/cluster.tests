@@ -124,3 +124,16 @@ test "a late refund that overtakes the question about it settles the return" {
   ])
   expect cluster.saga.stage == :refunded and cluster.saga.attempt == 1
 }
+
+test "a delayed \"reserve\" holds no credit after the return is undone" {
+  generous = Outside { ..all_well, credit_limit: 500.00 }
+  var cluster = Cluster(45.00, 20.00)
+  var next = cluster.remind()
+  while next is not none {
+    next = cluster.round_trip(next, Outside { ..generous, card_accepts: false })
+  }
+
+  expect cluster.saga.stage == :undone and cluster.actions.has(:by_credit(:freed_credit(20.00)))
+  for id in 0..cluster.sent.size { expect cluster.deliver(id, generous).action is none }
+  expect cluster.credit == :freed
+}

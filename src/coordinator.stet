@@ -1,5 +1,6 @@
 // The coordinator's rules for one return: inspect it, restock it if it's fit to sell, and refund
 // it. If the refund definitely fails, the saved compensations undo the earlier steps, latest first.
+// A gift part is reserved as store credit before the card is tried, and issued once that has paid.
 //
 // Each rule changes the saga and returns the request to send. The saga has to be saved before the
 // request leaves, so a coordinator that restarts in `refunding` knows that the refund may have
@@ -7,27 +8,42 @@
 import ./messages { Reply, Request }
 import ./payment { Money }
 
-// The return is undone when the card has declined this many attempts. Voided ones don't count, so
-// a bad network can't cost a shopper the refund.
+// The card is given up when it has declined this many attempts. Voided ones don't count, so a bad
+// network can't cost a shopper the refund.
 pub const max_declines = 3
 
 // How many ticks the coordinator waits for an answer. It's longer than a healthy round trip.
 pub const timeout = 50
 
-pub type Stage = inspecting | restocking | refunding | undoing | refunded | undone
+pub type Stage =
+  | inspecting
+  | restocking
+  | reserving
+  | refunding
+  | issuing
+  | undoing
+  | refunded
+  | undone
 
-pub type Compensation = send_back | unstock
+pub type Compensation = send_back | unstock | unreserve
 
 // All that the coordinator saves about a return.
 pub type Saga {
   pub readonly amount: Money,
+  pub readonly gift: Money,  // The part of the amount that goes back as credit.
   pub readonly stage: Stage = :inspecting,
   pub readonly compensations: List<Compensation> = [],  // One for each step that's still done.
   pub readonly attempt: Int = 0,                        // The latest attempt at the refund.
   pub readonly declines: Int = 0,
+  pub readonly was_credit_refused: Bool = false,
 }
+  claim 0 <= @gift <= @amount and @amount > 0
 
-pub fn Saga.new(amount: Money) -> Saga { Saga { amount } }
+pub fn Saga.new(amount: Money, gift: Money = 0) -> Saga {
+  require 0 <= gift <= amount and amount > 0
+
+  Saga { amount, gift }
+}
 
 pub fn Saga.is_settled(self) -> Bool { @stage is :refunded | :undone }
 
@@ -40,7 +56,9 @@ pub fn Saga.reminder(self) -> Request? {
   match @stage {
     :inspecting => :to_inspection(:inspect)
     :restocking => :to_stock(:restock)
+    :reserving => :to_credit(:reserve(@gift))
     :refunding => :to_payment(:resolve(@attempt))
+    :issuing => :to_credit(:issue(@gift))
     :undoing => @compensations.last().map(compensation => compensation.request())
     :refunded | :undone => none
   }
@@ -57,15 +75,24 @@ pub fn Saga.handle(edit self, reply: Reply) -> Request? {
   match (@stage, reply) {
     (:inspecting, :from_inspection(:inspected(condition))) => {
       @compensations.push(:send_back)
-      if condition == :damaged { return @submit_refund() }
+      if condition == :damaged { return @begin_refund() }
       @stage = :restocking
       :to_stock(:restock)
     }
     (:restocking, :from_stock(:shelved | :held)) => {
       @compensations.push(:unstock)
-      @submit_refund()
+      @begin_refund()
+    }
+    (:reserving, :from_credit(:reserved(amount))) if amount == @gift => {
+      @compensations.push(:unreserve)
+      if amount == @amount { @enter(:issuing) } else { @submit_refund() }
+    }
+    (:reserving, :from_credit(:refused(_))) => {
+      @was_credit_refused = true
+      @undo_next()
     }
     (:refunding, :from_payment(status)) if status.attempt == @attempt => @learn(status.outcome)
+    (:issuing, :from_credit(:issued(_))) => @enter(:refunded)
     (:undoing, _) if @compensations.last() is some(next) and next.is_confirmed_by(reply) => {
       _ = @compensations.pop()
       @undo_next()
@@ -85,18 +112,24 @@ spec fn on_hearing(saga: Saga, reply: Reply) -> (Saga, Request?) {
   (after, request)
 }
 
+fn Saga.enter(edit self, stage: Stage) -> Request? {
+  @stage = stage
+  @reminder()
+}
+
+fn Saga.begin_refund(edit self) -> Request? {
+  if @gift > 0 { @enter(:reserving) } else { @submit_refund() }
+}
+
 fn Saga.submit_refund(edit self) -> Request {
   @stage = :refunding
   @attempt += 1
-  :to_payment(:refund(@attempt, @amount))
+  :to_payment(:refund(@attempt, @amount - @gift))
 }
 
 fn Saga.learn(edit self, outcome: payment.Outcome) -> Request? {
   match outcome {
-    :paid => {
-      @stage = :refunded
-      none
-    }
+    :paid => @enter(if @gift > 0 { :issuing } else { :refunded })
     :voided => @submit_refund()
     :declined => {
       @declines += 1
@@ -106,14 +139,14 @@ fn Saga.learn(edit self, outcome: payment.Outcome) -> Request? {
 }
 
 fn Saga.undo_next(edit self) -> Request? {
-  @stage = if @compensations.is_empty() { :undone } else { :undoing }
-  @reminder()
+  @enter(if @compensations.is_empty() { :undone } else { :undoing })
 }
 
 fn Compensation.request(self) -> Request {
   match self {
     :send_back => :to_inspection(:send_back)
     :unstock => :to_stock(:unstock)
+    :unreserve => :to_credit(:unreserve)
   }
 }
 
@@ -121,5 +154,6 @@ fn Compensation.is_confirmed_by(self, reply: Reply) -> Bool {
   match self {
     :send_back => reply == :from_inspection(:sent_back)
     :unstock => reply == :from_stock(:withdrawn)
+    :unreserve => reply == :from_credit(:freed)
   }
 }

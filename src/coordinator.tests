@@ -59,3 +59,42 @@ test "an old answer says nothing about the current attempt" {
   expect saga.handle(each(answer(1, :declined), :from_stock(:shelved), :from_stock(:held))) is none
   expect saga == before
 }
+
+// A saga for a damaged item of 45.00, which has just asked for its gift part to be reserved.
+fn reserving(gift: Money) -> Saga {
+  var saga = Saga(45.00, gift)
+  expect saga.handle(:from_inspection(:inspected(:damaged))) == :to_credit(:reserve(gift))
+  expect saga.reminder() == :to_credit(:reserve(gift))
+  saga
+}
+
+test "a gift part is reserved, and issued once the card has paid the rest" {
+  var saga = reserving(20.00)
+  expect saga.handle(:from_credit(:reserved(20.00))) == :to_payment(:refund(1, 25.00))
+  expect saga.handle(answer(1, :paid)) == :to_credit(:issue(20.00))
+  expect saga.handle(:from_credit(:reserved(20.00))) is none
+  expect saga.reminder() == :to_credit(:issue(20.00)) and not saga.is_settled()
+  expect saga.handle(:from_credit(:issued(20.00))) is none and saga.stage == :refunded
+}
+
+test "the card isn't tried if it has nothing to pay" {
+  var saga = reserving(45.00)
+  expect saga.handle(:from_credit(:reserved(45.00))) == :to_credit(:issue(45.00))
+}
+
+test "a refused gift part undoes the return, with nothing to free" {
+  var saga = reserving(20.00)
+  expect saga.handle(:from_credit(:refused(none))) == :to_inspection(:send_back)
+  expect saga.was_credit_refused and saga.attempt == 0
+}
+
+test "undoing begins by freeing the gift part" {
+  var saga = reserving(20.00)
+  _ = saga.handle(:from_credit(:reserved(20.00)))
+  for attempt in 1..=2 { _ = saga.handle(answer(attempt, :declined)) }
+  expect saga.handle(answer(3, :declined)) == :to_credit(:unreserve)
+  expect saga.handle(:from_credit(:reserved(20.00))) is none
+  expect saga.reminder() == :to_credit(:unreserve)
+  expect saga.handle(:from_credit(:freed)) == :to_inspection(:send_back)
+  expect not saga.was_credit_refused
+}

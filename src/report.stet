@@ -9,7 +9,9 @@ import ./stock
 pub table describe_stage(stage: Stage, stocked: stock.Status) -> Str {
   :inspecting | _     => "inspecting"
   :restocking | _     => "restocking"
+  :reserving  | _     => "reserving"
   :refunding  | _     => "refunding"
+  :issuing    | _     => "issuing"
   :undoing    | _     => "undoing"
   :refunded   | :held => "refunded: item held"
   :refunded   | _     => "refunded"

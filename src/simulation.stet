@@ -49,7 +49,7 @@ type Simulation {
   now: Tick = 0,
   agenda: Heap<Planned> = Heap(),
   planned_count: Int = 0,
-  health: [Health; 4] = [:up; 4],        // For each Node.
+  health: [Health; 5] = [:up; 5],        // For each Node.
   clusters: Map<Size, Cluster> = Map(),  // All that's on disk, which survives a crash.
   timers: Map<Size, Tick> = Map(),       // The coordinator's memory, which doesn't.
   settled_at: Map<Size, Tick> = Map(),
@@ -79,8 +79,9 @@ fn Simulation.start(edit self, plan: Plan) {
   }
 
   if plan.faults_stop == 0 { return }
+  nodes = Node.all.filter(node => node != :credit)
   for _ in 0..plan.crashes {
-    node = Node.all[@rng.below(Node.all.size)]
+    node = nodes[@rng.below(nodes.size)]
     @schedule(
       @rng.below(plan.faults_stop),
       if @rng.below(2) == 0 { :crash(node) } else { :doom(node) },

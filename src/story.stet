@@ -53,11 +53,18 @@ fn quote(message: Message) -> Text {
     :request(:to_stock(request)) => request.name
     :request(:to_payment(:refund(attempt, amount))) => "refund #{attempt} of {amount}"
     :request(:to_payment(:resolve(attempt))) => "how did #{attempt} end?"
-    :reply(:from_inspection(:unseen)) => "unseen"
+    :request(:to_credit(:reserve(amount))) => "reserve {amount}"
+    :request(:to_credit(:issue(amount))) => "issue {amount}"
+    :request(:to_credit(:unreserve)) => "unreserve"
+    :reply(:from_inspection(:unseen) | :from_credit(:unseen)) => "unseen"
     :reply(:from_inspection(:inspected(condition))) => condition.name
     :reply(:from_inspection(:sent_back)) => "sent back"
     :reply(:from_stock(status)) => status.name
     :reply(:from_payment(status)) => "#{status.attempt} {status.outcome.name}"
+    :reply(:from_credit(:reserved(amount))) => "reserved {amount}"
+    :reply(:from_credit(:refused(_))) => "refused"
+    :reply(:from_credit(:issued(amount))) => "issued {amount}"
+    :reply(:from_credit(:freed)) => "freed"
   }
 
   "\"{words}\""
@@ -74,5 +81,9 @@ fn describe_action(action: Action) -> Text {
     :by_payment(:paid_out(amount)) => "PAYS {amount}"
     :by_payment(:card_declined) => "the card declines"
     :by_payment(:voided_attempt) => "voids the attempt"
+    :by_credit(:reserved_credit(_)) => "reserves it"
+    :by_credit(:over_limit(_)) => "finds it over the limit"
+    :by_credit(:issued_credit(amount)) => "ISSUES {amount}"
+    :by_credit(:freed_credit(amount)) => "frees {amount}"
   }
 }

@@ -1,3 +1,5 @@
+import ./credit
+
 const refund = Message.request(:to_payment(:refund(2, 25.00)))
 
 fn told(step: Step) -> Text {
@@ -15,4 +17,15 @@ test "a line says what a node did about a message" {
   expect told(:delivered(refund, :by_payment(:paid_out(25.00))))
     == "   100  lamp      payment gets \"refund #2 of 25.00\" and PAYS 25.00\n"
   expect told(:delivered(refund, none)).ends_with("and REFUSES it: that attempt is closed\n")
+}
+
+test "a line says what the credit node did" {
+  (request, action, words): (credit.Request, credit.Action, Str) = each(
+    (:reserve(20.00), :reserved_credit(20.00), `"reserve 20.00" and reserves it`),
+    (:reserve(45.00), :over_limit(45.00), `"reserve 45.00" and finds it over the limit`),
+    (:issue(20.00), :issued_credit(20.00), `"issue 20.00" and ISSUES 20.00`),
+    (:unreserve, :freed_credit(20.00), `"unreserve" and frees 20.00`),
+  )
+  expect told(:delivered(:request(:to_credit(request)), :by_credit(action)))
+    == "   100  lamp      credit gets {words}\n"
 }

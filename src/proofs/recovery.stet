@@ -79,7 +79,8 @@ spec fn trips_left(cluster: Cluster) -> Int {
 
   match saga.stage {
     :inspecting => 7
-    :restocking => 6
+    :restocking | :reserving => 6
+    :issuing => 1
     :refunding => 5 - saga.declines + one_if(may_be_voided)
     :undoing => saga.compensations.size
     :refunded | :undone => 0

@@ -55,6 +55,7 @@ spec fn saga_matches_records(
         is_before_refund and has_item and inspected == :inspected(:fit) and stocked != :withdrawn
       :refunding => is_ready_to_pay
         and (is_decided or (paid.attempt == saga.attempt - 1 and paid.outcome != :paid))
+      :reserving | :issuing => true
       :refunded => is_ready_to_pay and is_decided and paid.outcome == :paid
       :undoing => has_failed
         and ((stocks_item and inspected == :inspected(:fit) and stocked != :unseen)
@@ -87,5 +88,6 @@ spec fn is_harmless(
     :reply(:from_stock(status)) =>
       status != :unseen and (stocked == status or stocked == :withdrawn)
     :reply(:from_payment(status)) => status.attempt < paid.attempt or status == paid
+    :request(:to_credit(_)) | :reply(:from_credit(_)) => true
   }
 }
