@@ -155,10 +155,11 @@ spec fn is_true_to(action: Action, outside: Outside) -> Bool {
 }
 
 // The coordinator has saved a new return, and hasn't sent anything yet.
-pub fn Cluster.new(amount: Money, gift: Money = 0) -> Cluster {
-  claim result.saga.amount == amount and result.saga.gift == gift and result.actions.is_empty()
+pub fn Cluster.new(amount: Money, gift: Money = 0, takes_credit: Bool = false) -> Cluster {
+  claim result.saga.amount == amount and result.actions.is_empty()
+  claim result.saga.gift == gift and result.saga.takes_credit == takes_credit
 
-  Cluster { saga: Saga(amount, gift) }
+  Cluster { saga: Saga(amount, gift, takes_credit) }
 }
 
 // The coordinator has no answer to wait for: the saga is new, or its timer ran out or was lost.
@@ -185,6 +186,7 @@ pub fn Cluster.deliver(edit self, id: MessageId, outside: Outside) -> Turn {
   claim @actions == if result.action is some(done) { old @actions + [done] } else { old @actions }
   claim @sent.size >= old @sent.size and @sent[..old @sent.size] == old @sent
   claim @saga.amount == old @saga.amount
+  claim @saga.gift == old @saga.gift and @saga.takes_credit == old @saga.takes_credit
 
   // A finding, a shelving, a hold, a decline, a reservation or a refusal is what the world really
   // answered.

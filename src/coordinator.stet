@@ -1,6 +1,8 @@
 // The coordinator's rules for one return: inspect it, restock it if it's fit to sell, and refund
 // it. If the refund definitely fails, the saved compensations undo the earlier steps, latest first.
 // A gift part is reserved as store credit before the card is tried, and issued once that has paid.
+// If the card is dead and the shopper takes credit, the whole amount is reserved and issued
+// instead.
 //
 // Each rule changes the saga and returns the request to send. The saga has to be saved before the
 // request leaves, so a coordinator that restarts in `refunding` knows that the refund may have
@@ -30,7 +32,8 @@ pub type Compensation = send_back | unstock | unreserve
 // All that the coordinator saves about a return.
 pub type Saga {
   pub readonly amount: Money,
-  pub readonly gift: Money,  // The part of the amount that goes back as credit.
+  pub readonly gift: Money,         // The part of the amount that goes back as credit.
+  pub readonly takes_credit: Bool,  // The shopper accepts credit for a dead card.
   pub readonly stage: Stage = :inspecting,
   pub readonly compensations: List<Compensation> = [],  // One for each step that's still done.
   pub readonly attempt: Int = 0,                        // The latest attempt at the refund.
@@ -39,10 +42,10 @@ pub type Saga {
 }
   claim 0 <= @gift <= @amount and @amount > 0
 
-pub fn Saga.new(amount: Money, gift: Money = 0) -> Saga {
+pub fn Saga.new(amount: Money, gift: Money = 0, takes_credit: Bool = false) -> Saga {
   require 0 <= gift <= amount and amount > 0
 
-  Saga { amount, gift }
+  Saga { amount, gift, takes_credit }
 }
 
 pub fn Saga.is_settled(self) -> Bool { @stage is :refunded | :undone }
@@ -56,9 +59,9 @@ pub fn Saga.reminder(self) -> Request? {
   match @stage {
     :inspecting => :to_inspection(:inspect)
     :restocking => :to_stock(:restock)
-    :reserving => :to_credit(:reserve(@gift))
+    :reserving => :to_credit(:reserve(@credit_due()))
     :refunding => :to_payment(:resolve(@attempt))
-    :issuing => :to_credit(:issue(@gift))
+    :issuing => :to_credit(:issue(@credit_due()))
     :undoing => @compensations.last().map(compensation => compensation.request())
     :refunded | :undone => none
   }
@@ -83,8 +86,9 @@ pub fn Saga.handle(edit self, reply: Reply) -> Request? {
       @compensations.push(:unstock)
       @begin_refund()
     }
-    (:reserving, :from_credit(:reserved(amount))) if amount == @gift => {
-      @compensations.push(:unreserve)
+    (:reserving, :from_credit(:reserved(amount))) if amount == @credit_due() => {
+      // One "unreserve" frees a reservation, even if it has been raised.
+      if @compensations.last() != :unreserve { @compensations.push(:unreserve) }
       if amount == @amount { @enter(:issuing) } else { @submit_refund() }
     }
     (:reserving, :from_credit(:refused(_))) => {
@@ -112,6 +116,11 @@ spec fn on_hearing(saga: Saga, reply: Reply) -> (Saga, Request?) {
   (after, request)
 }
 
+// What the saga reserves or issues: the gift part, or the whole amount once the card is given up.
+fn Saga.credit_due(self) -> Money {
+  if @declines < max_declines { @gift } else { @amount }
+}
+
 fn Saga.enter(edit self, stage: Stage) -> Request? {
   @stage = stage
   @reminder()
@@ -133,7 +142,8 @@ fn Saga.learn(edit self, outcome: payment.Outcome) -> Request? {
     :voided => @submit_refund()
     :declined => {
       @declines += 1
-      if @declines < max_declines { @submit_refund() } else { @undo_next() }
+      if @declines < max_declines { return @submit_refund() }
+      if @takes_credit { @enter(:reserving) } else { @undo_next() }
     }
   }
 }

@@ -98,3 +98,37 @@ test "undoing begins by freeing the gift part" {
   expect saga.handle(:from_credit(:freed)) == :to_inspection(:send_back)
   expect not saga.was_credit_refused
 }
+
+// A saga whose shopper takes credit, and whose card has just declined for the third time.
+fn with_dead_card(gift: Money) -> Saga {
+  var saga = Saga(45.00, gift, takes_credit: true)
+  _ = saga.handle(:from_inspection(:inspected(:damaged)))
+  _ = saga.handle(:from_credit(:reserved(gift)))
+  for attempt in 1..=2 {
+    expect saga.handle(answer(attempt, :declined))
+      == :to_payment(:refund(attempt + 1, 45.00 - gift))
+  }
+
+  expect saga.handle(answer(3, :declined)) == :to_credit(:reserve(45.00))
+  saga
+}
+
+test "after three declines, a shopper who takes credit gets the whole amount that way" {
+  var saga = with_dead_card(each(0.00, 20.00))
+  expect saga.handle(:from_credit(:reserved(45.00))) == :to_credit(:issue(45.00))
+  expect saga.handle(:from_credit(:issued(45.00))) is none and saga.stage == :refunded
+}
+
+test "an answer about the gift part doesn't confirm the whole amount" {
+  var saga = with_dead_card(20.00)
+  expect saga.handle(:from_credit(:reserved(20.00))) is none
+  expect saga == with_dead_card(20.00) and saga.reminder() == :to_credit(:reserve(45.00))
+}
+
+test "if the whole amount is refused, a gift part is freed first" {
+  var with_gift = with_dead_card(20.00), without = with_dead_card(0.00)
+  expect with_gift.handle(:from_credit(:refused(20.00))) == :to_credit(:unreserve)
+  expect with_gift.handle(:from_credit(:freed)) == :to_inspection(:send_back)
+  expect without.handle(:from_credit(:refused(none))) == :to_inspection(:send_back)
+  expect with_gift.was_credit_refused and without.was_credit_refused
+}
