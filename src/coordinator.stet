@@ -1,8 +1,7 @@
 // The coordinator's rules for one return: inspect it, restock it if it's fit to sell, and refund
 // it. If the refund definitely fails, the saved compensations undo the earlier steps, latest first.
 // A gift part is reserved as store credit before the card is tried, and issued once that has paid.
-// If the card is dead and the shopper takes credit, the whole amount is reserved and issued
-// instead.
+// If the card is dead, a shopper who takes credit has the whole amount reserved and issued.
 //
 // Each rule changes the saga and returns the request to send. The saga has to be saved before the
 // request leaves, so a coordinator that restarts in `refunding` knows that the refund may have

@@ -171,6 +171,46 @@ test "a mistake in the file exits with 2, and says where it is" with scenarios {
   })
 }
 
+const plain_header = "name,amount,condition,shelf_full,declines"
+const credit_header = "{plain_header},gift,takes_credit,credit_limit"
+
+fn expect_refusal(file: Str, column: Str) {
+  with_tool(() => {
+    write_file("returns.csv", file)
+    ran = run_command("returns.csv")
+    expect ran.exit_code == 2 and ran.stdout == ""
+    expect ran.stderr.starts_with("refund-saga: {column}")
+  })
+}
+
+test "a bad cell about credit refuses the file, and names its column" with scenarios {
+  (cells, column) = each(
+    ("25.01,false,500.00", "gift"),
+    ("-0.01,false,500.00", "gift"),
+    ("5.005,false,500.00", "gift"),
+    (",false,500.00", "gift"),
+    ("5.00,maybe,500.00", "takes_credit"),
+    ("5.00,,500.00", "takes_credit"),
+    ("5.00,false,-0.01", "credit_limit"),
+    ("5.00,false,500.005", "credit_limit"),
+    ("5.00,false,", "credit_limit"),
+  )
+  expect_refusal("{credit_header}\nlamp,25.00,fit,false,0,{cells}\n", column)
+}
+
+test "a file with only some of the columns about credit is refused, rows or not" with scenarios {
+  (columns, cells, missing) = each(
+    ("gift,takes_credit", "5.00,true", "credit_limit"),
+    ("gift,credit_limit", "5.00,9.00", "takes_credit"),
+    ("takes_credit,credit_limit", "true,9.00", "gift"),
+    ("gift", "5.00", "takes_credit"),
+    ("takes_credit", "true", "gift"),
+    ("credit_limit", "9.00", "gift"),
+  )
+  rows: Text = each("lamp,25.00,fit,false,0,{cells}\n", "")
+  expect_refusal("{plain_header},{columns}\n{rows}", missing)
+}
+
 // The real simulation, except that seed 3 restocks its first return again, seed 5 never settles its
 // last, and under seed 9 the payment node's answers about the second aren't seen to arrive.
 fn forged_run(

@@ -9,16 +9,23 @@ import ./payment { Money }
 
 pub type Name = Text where is_name(it), "has to be printable, and can't be blank"
 pub type Price = Money where it > 0, "has to be more than 0"
+pub type Credit = Money where it >= 0, "can't be less than 0"
 
 pub data Return {
   name: Name,
   amount: Price,
   condition: Condition = :fit,
-  shelf_full: Bool = false,  // The shelf is full when the stock node first looks.
-  declines: Size = 0,        // The card declines this many refunds, and then works.
-}
+  shelf_full: Bool = false,    // The shelf is full when the stock node first looks.
+  declines: Size = 0,          // The card declines this many refunds, and then works.
+  gift: Credit = 0,            // The part of the amount that was paid by gift card.
+  takes_credit: Bool = false,  // The shopper accepts credit for a dead card.
+  credit_limit: Credit = 0,    // The most credit that the shopper's account can take.
+} where gift <= amount, "gift can't be more than amount"
 
 Return is csv.Csv
+
+// A file has all of these or none.
+const credit_columns: [Str] = ["gift", "takes_credit", "credit_limit"]
 
 fn is_name(text: Str) -> Bool {
   not as_seen(text).is_empty() and not text.chars.any(char => char.is_unsafe_to_print())
@@ -37,7 +44,9 @@ fn as_seen(name: Str) -> Text {
 // Reads CSV with a column for each field of Return. Names have to look different, since two rows
 // with one name would be refunded as two returns.
 pub fn parse(text: Str) -> List<Return> {
-  items = csv.decode<Return>(text, ',')
+  has_credit = csv.named_reader(text, ',').names.any(name => credit_columns.has(name))
+  options = csv.RecordOptions { allow_missing: if has_credit { [] } else { credit_columns } }
+  items = csv.decode<Return>(text, ',', options)
   var names = Set<Text>()
   for item in items {
     name = as_seen(item.name)
@@ -54,6 +63,7 @@ pub fn Return.outside(self, so_far: [Action]) -> Outside {
     condition: @condition,
     has_room: not @shelf_full or so_far.has(:by_stock(:held_item)),
     card_accepts: so_far.count(action => action == :by_payment(:card_declined)) >= @declines,
+    credit_limit: @credit_limit,
   }
 }
 

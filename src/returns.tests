@@ -88,3 +88,11 @@ test "a file is read just if a reader can see each name and tell it from the oth
     expect parse(file).map(item => "{item.name}") == typed
   }
 }
+
+test "the columns about credit are read in any order, up to the ends of their ranges" {
+  (cells, gift, takes_credit, credit_limit): (Str, Credit, Bool, Credit) =
+    each(("0,true,25", 25.00, true, 0.00), ("0.01,false,0", 0.00, false, 0.01))
+  header = "credit_limit,takes_credit,gift,name,amount,condition,shelf_full,declines"
+  expect parse("{header}\n{cells},lamp,25,fit,false,0\n")
+    == [Return { name: "lamp", amount: 25.00, gift, takes_credit, credit_limit }]
+}
