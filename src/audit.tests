@@ -1,7 +1,7 @@
 // The nodes never break a rule, so these records are forged.
 import ./coordinator { Stage }
 import ./messages { Message }
-import ./payment
+import ./payment { Money }
 
 const lamp = Return { name: "lamp", amount: 25.00 }
 const paid = Action.by_payment(:paid_out(25.00))
@@ -13,7 +13,7 @@ const sent_back = Action.by_inspection(:sent_item_back)
 const undone = Stage.undone
 
 fn audit(item: Return, stage: Stage, actions: [Action]) -> List<Violation> {
-  violations(item, Record { stage, settled_at: 100, actions }, :sure, 1_000)
+  violations(item, Record { stage, settled_at: 100, actions }, Conduct(), 1_000)
 }
 
 test "sound endings pass" {
@@ -56,9 +56,9 @@ test "a payment beside either compensation is caught, and so is sending an item 
 
 test "a return has 500 ticks to settle after the faults stop" {
   record = Record { stage: :refunded, settled_at: 1_500, actions: [restocked, paid] }
-  expect violations(lamp, record, :sure, 1_000) == []
-  expect violations(lamp, record, :sure, 999) == [:unsettled]
-  expect violations(lamp, Record {}, :sure, 1_000) == [:unsettled]
+  expect violations(lamp, record, Conduct(), 1_000) == []
+  expect violations(lamp, record, Conduct(), 999) == [:unsettled]
+  expect violations(lamp, Record {}, Conduct(), 1_000) == [:unsettled]
 }
 
 test "a return that settled and was then opened again hasn't settled" {
@@ -74,7 +74,7 @@ fn declined(attempt: Int) -> Message {
 
 // Audits a return that ended well, after these steps.
 fn audit_steps(steps: [Step]) -> List<Violation> {
-  var conduct = Conduct.sure
+  var conduct = Conduct()
   for step in steps { conduct.observe(step) }
   record = Record { stage: :refunded, settled_at: 100, actions: [restocked, paid] }
   violations(lamp, record, conduct, 1_000)
@@ -88,6 +88,9 @@ fn moves() -> List<Step> {
     :unsent(refund(3)),
     :sent(:request(:to_stock(:unstock)), [5]),
     :sent(:request(:to_inspection(:send_back)), [5]),
+    :sent(:request(:to_credit(:reserve(25.00))), [5]),
+    :unsent(:request(:to_credit(:issue(25.00)))),
+    :sent(:request(:to_credit(:unreserve)), []),
     :settled(:refunded, :shelved),
     :settled(undone, :withdrawn),
   ]
@@ -119,4 +122,89 @@ test "going on without the payment node's answer is caught, though the return en
   )
   too_late = Step.delivered(declined(2), none)
   expect audit_steps([submitted, no_answer, each(moves()), too_late]) == [:acted_in_doubt]
+}
+
+// The card's share of this is 25.00, as the lamp's is.
+const radio = Return {
+  name: "radio",
+  amount: 45.00,
+  condition: :damaged,
+  gift: 20.00,
+  takes_credit: true,
+  credit_limit: 45.00,
+}
+
+const decline = Action.by_payment(:card_declined)
+const freed = Action.by_credit(:freed_credit(20.00))
+
+fn issued(amount: Money) -> Action { :by_credit(:issued_credit(amount)) }
+
+test "sound endings with credit pass" {
+  expect audit(radio, :refunded, [paid, issued(20.00)]) == []
+  expect audit(radio, :refunded, [decline, decline, decline, issued(45.00)]) == []
+  expect audit(Return { ..radio, gift: 45.00, takes_credit: false }, :refunded, [issued(45.00)])
+    == []
+  expect audit(radio, undone, [decline, decline, decline, freed, sent_back]) == []
+}
+
+test "credit is audited as the card is" {
+  expect audit(radio, :refunded, [paid, issued(20.00), issued(20.00)]) == [:refunded_twice]
+  expect audit(radio, :refunded, [decline, decline, decline, issued(45.00), paid])
+    == [:refunded_twice]
+  expect audit(radio, :refunded, [paid, issued(each(19.99, 20.01))]) == [:wrong_amount]
+  expect audit(radio, :refunded, [each(paid, issued(20.00))]) == [:half_done]
+  expect audit(radio, undone, [sent_back, issued(20.00)]) == [:paid_and_undone]
+  expect audit(radio, :refunded, [paid, issued(20.00), freed]) == [:paid_and_undone]
+}
+
+test "the gift part can't go to the card, or the rest to credit without consent and three declines" {
+  expect audit(radio, :refunded, [:by_payment(:paid_out(45.00))]) == [:wrong_amount, :half_done]
+  expect audit(radio, :refunded, [decline, decline, issued(45.00)]) == [:wrong_amount]
+  unwilling = Return { ..radio, takes_credit: false }
+  expect audit(unwilling, :refunded, [decline, decline, decline, issued(45.00)]) == [:wrong_amount]
+}
+
+test "credit over the limit is caught" {
+  expect audit(Return { ..radio, credit_limit: 20.00 }, :refunded, [paid, issued(20.00)]) == []
+  expect audit(Return { ..radio, credit_limit: 19.99 }, :refunded, [paid, issued(20.00)])
+    == [:over_limit]
+}
+
+test "a return that may use credit has 560 ticks to settle" {
+  item = each(Return { ..radio, gift: 0.00 }, Return { ..radio, takes_credit: false })
+  record = Record { stage: undone, settled_at: 1_560, actions: [sent_back] }
+  expect violations(item, record, Conduct(), 1_000) == []
+  expect violations(item, record, Conduct(), 999) == [:unsettled]
+}
+
+fn to_credit(request: credit.Request) -> Message { :request(:to_credit(request)) }
+
+fn heard(status: credit.Status) -> Step { :delivered(:reply(:from_credit(status)), none) }
+
+test "credit that's reserved as a return settles is caught, and so is any that's reserved later" {
+  reserves = Step.delivered(to_credit(:reserve(20.00)), :by_credit(:reserved_credit(20.00)))
+  refuses = Step.delivered(to_credit(:reserve(45.00)), :by_credit(:over_limit(45.00)))
+  ends = each(
+    Step.delivered(to_credit(:unreserve), freed),
+    :delivered(to_credit(:issue(20.00)), issued(20.00)),
+  )
+  settles = Step.settled(:refunded, :shelved)
+  expect audit_steps([reserves, ends, settles]) == []
+  expect audit_steps([refuses, settles]) == []
+  expect audit_steps([reserves, refuses, settles]) == [:left_reserved]
+  expect audit_steps([reserves, settles, ends]) == [:left_reserved]
+  expect audit_steps([reserves, ends, settles, reserves]) == [:left_reserved]
+}
+
+test "the coordinator may only repeat a credit request until it's answered" {
+  (request, answer, old_answer): (credit.Request, credit.Status, credit.Status) = each(
+    (:reserve(45.00), :reserved(45.00), :reserved(20.00)),
+    (:reserve(45.00), :refused(20.00), :reserved(20.00)),
+    (:issue(45.00), :issued(45.00), :reserved(45.00)),
+    (:unreserve, :freed, :refused(20.00)),
+  )
+  asks = each(Step.sent(to_credit(request), []), :unsent(to_credit(request)))
+  move = each(moves().filter(step => step != :sent(to_credit(request), [])))
+  expect audit_steps([asks, :timed_out, asks, heard(answer), move]) == []
+  expect audit_steps([asks, heard(old_answer), move, heard(answer)]) == [:acted_in_doubt]
 }

@@ -68,7 +68,7 @@ fn run_seed(
     fail cli.invalid("refund-saga", "--follow: there's no return named {name}")
   }
 
-  var conducts = List.filled(items.size, Conduct.sure)
+  var conducts = List.filled(items.size, Conduct())
   records = simulate(plan, items, (tick, event) => {
     if event is :of_return(index, step) { conducts[index].observe(step) }
     tally.observe(event)

@@ -1,7 +1,7 @@
 test "a broken rule is reported with its seed and its return" {
   items = [Return { name: "lamp", amount: 25.00 }]
   records = [Record { stage: :refunding }]
-  expect verdict(violations(Plan { seed: 7, faults_stop: 0 }, items, records, [:sure]))
+  expect verdict(violations(Plan { seed: 7, faults_stop: 0 }, items, records, [Conduct()]))
     == "RULES WERE BROKEN:\nseed 7: lamp didn't settle in time\n"
   expect endings(items, records).lines()[1] == "lamp     25.00  fit          0    never  refunding"
 }
@@ -9,8 +9,8 @@ test "a broken rule is reported with its seed and its return" {
 test "the time to settle is counted from the plan's end of the faults" {
   items = [Return { name: "lamp", amount: 25.00, condition: :damaged }]
   records = [Record { stage: :refunded, settled_at: 600, actions: [:by_payment(:paid_out(25.00))] }]
-  expect violations(Plan { seed: 7, faults_stop: 100 }, items, records, [:sure]) == []
-  expect violations(Plan { seed: 7, faults_stop: 99 }, items, records, [:sure])
+  expect violations(Plan { seed: 7, faults_stop: 100 }, items, records, [Conduct()]) == []
+  expect violations(Plan { seed: 7, faults_stop: 99 }, items, records, [Conduct()])
     == ["seed 7: lamp didn't settle in time"]
 }
 

@@ -56,6 +56,8 @@ pub fn parse(text: Str) -> List<Return> {
   items
 }
 
+pub fn Return.may_use_credit(self) -> Bool { @gift > 0 or @takes_credit }
+
 // A full shelf and a declining card both recover. That's the worst case for a late request, which
 // would then succeed if a node let it through.
 pub fn Return.outside(self, so_far: [Action]) -> Outside {
