@@ -73,14 +73,26 @@ pub fn Return.outside(self, so_far: [Action]) -> Outside {
 pub fn generate(seed: Int, count: Size) -> List<Return> {
   claim result.size == count
 
-  var rng = random.new(seed), made = List<Return>()
+  var rng = random.new(seed), credit_rng = random.stream(seed, 2), made = List<Return>()
   for number in 1..=count {
+    cents = rng.between(1_00, 250_00)
     made.push(Return {
       name: "r{number}",
-      amount: Money.units(rng.between(1_00, 250_00)),
+      amount: Money.units(cents),
       condition: if rng.below(4) == 0 { :damaged } else { :fit },
       shelf_full: rng.below(8) == 0,
       declines: if rng.below(2) == 0 { 0 } else { rng.between(1, 3) },
+      gift: Money.units(match credit_rng.below(8) {
+        0 => cents
+        1..=3 => credit_rng.between(1, cents - 1)
+        else => 0
+      }),
+      takes_credit: credit_rng.below(2) == 0,
+      credit_limit: if credit_rng.below(4) == 0 {
+        Money.units(credit_rng.between(0, cents))
+      } else {
+        500.00
+      },
     })
   }
 

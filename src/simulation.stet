@@ -79,7 +79,10 @@ fn Simulation.start(edit self, plan: Plan) {
   }
 
   if plan.faults_stop == 0 { return }
-  nodes = Node.all.filter(node => node != :credit)
+
+  // The credit node takes no share of the crashes in a run that can't need it.
+  needs_credit = @returns.any(item => item.may_use_credit())
+  nodes = Node.all.filter(node => node != :credit or needs_credit)
   for _ in 0..plan.crashes {
     node = nodes[@rng.below(nodes.size)]
     @schedule(
@@ -143,7 +146,8 @@ fn Simulation.open(edit self, index: Size) {
     return
   }
 
-  @clusters[index] = Cluster(@returns[index].amount)
+  item = @returns[index]
+  @clusters[index] = Cluster(item.amount, item.gift, item.takes_credit)
   @to_resume.push(index)
   @note(index, :opened)
   @remind(index)

@@ -1,5 +1,6 @@
 import ./cluster { Happening }
 import ./messages { Message }
+import ./returns { Credit }
 import ./tally { Count, Tally }
 
 const stormy = Plan {
@@ -15,6 +16,33 @@ fn history(plan: Plan, items: [Return]) -> List<(Tick, Event)> {
   seen
 }
 
+// How a clerk would pay a return's money back, and whether that would work.
+fn pay_by_hand(item: Return) -> (Bool, List<Action>) {
+  var done = List<Action>()
+  if item.gift > item.credit_limit { return (false, [:by_credit(:over_limit(item.gift))]) }
+  if item.gift > 0 { done.push(:by_credit(:reserved_credit(item.gift))) }
+
+  rest = item.amount - item.gift
+  if rest > 0 {
+    for _ in 0..min(item.declines, 3) { done.push(:by_payment(:card_declined)) }
+  }
+
+  if rest == 0 or item.declines < 3 {
+    if rest > 0 { done.push(:by_payment(:paid_out(rest))) }
+    if item.gift > 0 { done.push(:by_credit(:issued_credit(item.gift))) }
+    return (true, done)
+  }
+
+  if item.takes_credit and item.amount <= item.credit_limit {
+    done.push(:by_credit(:reserved_credit(item.amount)))
+    return (true, done + [:by_credit(:issued_credit(item.amount))])
+  }
+
+  if item.takes_credit { done.push(:by_credit(:over_limit(item.amount))) }
+  if item.gift > 0 { done.push(:by_credit(:freed_credit(item.gift))) }
+  (false, done)
+}
+
 // What a store with one clerk and no network would do with a return.
 fn by_hand(item: Return) -> (Stage, List<Action>) {
   var done: List<Action> = [:by_inspection(:found(item.condition))]
@@ -22,10 +50,9 @@ fn by_hand(item: Return) -> (Stage, List<Action>) {
     done.push(if item.shelf_full { :by_stock(:held_item) } else { :by_stock(:restocked) })
   }
 
-  for _ in 0..min(item.declines, 3) { done.push(:by_payment(:card_declined)) }
-  if item.declines < 3 {
-    return (:refunded, done + [:by_payment(:paid_out(item.amount))])
-  }
+  (is_paid, paying) = pay_by_hand(item)
+  done.append(paying)
+  if is_paid { return (:refunded, done) }
 
   if item.condition == :fit {
     done.push(if item.shelf_full { :by_stock(:released_item) } else { :by_stock(:unstocked) })
@@ -40,7 +67,8 @@ fn expect_same_as_by_hand(plan: Plan, items: [Return]) {
     (stage, actions) = by_hand(items[index])
     expect record.stage == stage
     expect record.actions.filter(action => action != :by_payment(:voided_attempt)) == actions
-    expect record.settled_at is some(tick) and tick <= Int(plan.faults_stop) + 500
+    grace = if items[index].gift > 0 or items[index].takes_credit { 560 } else { 500 }
+    expect record.settled_at is some(tick) and tick <= Int(plan.faults_stop) + grace
   }
 }
 
@@ -53,6 +81,59 @@ test "whatever the faults, each return ends as it would by hand" (
   faults_stop: ShortTime,
 ) {
   expect_same_as_by_hand(Plan { seed, faults, crashes, faults_stop }, returns.generate(seed, 12))
+}
+
+test "gift parts and limits at the ends of their ranges end as they would by hand" {
+  var items = List<Return>()
+  amounts: [Credit; 5] = [0.00, 0.01, 20.00, 44.99, 45.00]
+  (takes_credit, declines) = (each(true, false), each(0..=4))
+  for gift in amounts {
+    for credit_limit in amounts {
+      items.push(Return {
+        name: "radio",
+        amount: 45.00,
+        declines,
+        gift,
+        takes_credit,
+        credit_limit,
+      })
+    }
+  }
+
+  expect_same_as_by_hand(Plan { ..stormy, seed: each(1..=3) }, items)
+}
+
+// The steps that pay a return back, without their amounts, and with a dead card's declines as one.
+fn path_of(item: Return) -> Text {
+  (_, paying) = pay_by_hand(item)
+  var words = List<Text>()
+  for action in paying {
+    match action {
+      :by_payment(:paid_out(_)) => words.push("pay")
+      :by_credit(:reserved_credit(_)) => words.push("reserve")
+      :by_credit(:over_limit(_)) => words.push("refuse")
+      :by_credit(:issued_credit(_)) => words.push("issue")
+      :by_credit(:freed_credit(_)) => words.push("free")
+      else => if item.declines >= 3 { words.push_unique("dead") }
+    }
+  }
+
+  words.join(" ")
+}
+
+test "made-up returns meet every path" {
+  expect Set.of(returns.generate(1, 2_000).map(path_of)) == Set<Text>.of([
+    "pay",
+    "dead",
+    "dead reserve issue",
+    "dead refuse",
+    "refuse",
+    "reserve issue",
+    "reserve pay issue",
+    "reserve dead free",
+    "reserve dead reserve issue",
+    "reserve dead refuse free",
+  ])
 }
 
 // An event as it would have been if the item had been shelved, and not held.
@@ -204,7 +285,14 @@ test "every node crashes, both while idle and before it sends, and is back withi
     kinds.add((node, at > 0 and seen[at - 1].1 is :of_return(_, :unsent(_))))
   }
 
-  expect kinds.size == 4 * 2
+  expect kinds.size == 5 * 2
+}
+
+test "the credit node crashes just if some return has a gift part or takes credit" {
+  (gift, takes_credit): (Credit, Bool) = (each(0.00, 0.01), each(true, false))
+  lamp = Return { name: "lamp", amount: 25.00, credit_limit: 500.00 }
+  seen = history(Plan { ..stormy, crashes: 100 }, [lamp, Return { ..lamp, gift, takes_credit }])
+  expect seen.any(((_, event)) => event == :crashed(:credit)) == (gift > 0 or takes_credit)
 }
 
 test "returns come in throughout the first half of the faults" {
@@ -279,7 +367,7 @@ fn happenings(seen: [(Tick, Event)], index: Size, item: Return) -> List<(Tick, H
 }
 
 fn replay(item: Return, past: [(Tick, Happening)]) -> Cluster {
-  var alone = Cluster(item.amount)
+  var alone = Cluster(item.amount, item.gift, item.takes_credit)
   for (_, happening) in past {
     match happening {
       :timeout => _ = alone.remind()
@@ -306,7 +394,7 @@ fn expect_proved_recovery(plan: Plan) {
     var alone = replay(item, all[..stormy_count])
     schedule = all[stormy_count..]
       .map(((tick, happening)) => (tick - calm, happening))
-      .filter(((tick, _)) => tick <= cluster.recovery_time)
+      .filter(((tick, _)) => tick <= alone.recovery_time())
     timer = schedule.first_where(((_, happening)) => happening == :timeout)?.0 else 50
     expect alone.recover(min(timer, 50), schedule)
     expect records[index].stage == alone.saga.stage and records[index].actions == alone.actions
@@ -331,8 +419,8 @@ test "runs are proved to recover while many late and repeated messages still arr
 fn has_just_saved(item: Return, past: [(Tick, Happening)]) -> Bool {
   (before, after) = (replay(item, past[..past.size - 1]), replay(item, past))
   past.size == 1
-    or (before.saga, before.inspection, before.stock, before.payment)
-      != (after.saga, after.inspection, after.stock, after.payment)
+    or (before.saga, before.inspection, before.stock, before.payment, before.credit)
+      != (after.saga, after.inspection, after.stock, after.payment, after.credit)
 }
 
 test "a crash is counted as between saving and sending just if its node had saved something new" (

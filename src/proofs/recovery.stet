@@ -1,13 +1,16 @@
-// Once the network is healthy and every node is up, a return settles within 190 ticks, whatever the
-// faults have done to it, and whichever late or repeated messages go on arriving.
+// Once the network is healthy and every node is up, a return settles within 190 ticks, or 250 if it
+// may use credit. That's whatever the faults have done to it, and whichever late or repeated
+// messages go on arriving.
 //
 // Those can't undo progress: none adds to the round trips that are left, and one that moves the
 // saga on takes a round trip away. Only a timeout adds one, by voiding an attempt, and after the
 // first every answer comes before the timer runs out.
 part of cluster
 
-// One timeout and seven round trips.
-pub const recovery_time = 190
+// One timeout and seven round trips, or ten for a return that may use credit.
+pub fn Cluster.recovery_time(self) -> Tick {
+  if @saga.gift > 0 or @saga.takes_credit { 250 } else { 190 }
+}
 
 pub type Happening = arrival(MessageId, Outside) | timeout
 
@@ -31,7 +34,7 @@ pub fn Cluster.recover(edit self, timer: Tick, schedule: [(Tick, Happening)]) ->
   for (now, happening) in schedule {
     invariant is_on_time(self, deadlines, awaited)
 
-    if now > recovery_time or deadlines.any_before(now) { return false }
+    if now > @recovery_time() or deadlines.any_before(now) { return false }
     spec before = @saga
     sent = match happening {
       :timeout if deadlines.timer == now => @time_out()
@@ -55,7 +58,7 @@ pub fn Cluster.recover(edit self, timer: Tick, schedule: [(Tick, Happening)]) ->
     }
   }
 
-  not deadlines.any_before(recovery_time + 1)
+  not deadlines.any_before(@recovery_time() + 1)
 }
 
 // `awaited` is the request or the answer that the saga is waiting for, once one has been sent.
@@ -68,7 +71,7 @@ spec fn is_on_time(cluster: Cluster, deadlines: Deadlines, awaited: MessageId?) 
   answered = due + if cluster.sent[id] is :request(_) { network.max_latency } else { 0 }
   is_awaited(cluster.saga, cluster.sent[id])
     and answered < timer
-    and answered + 2 * network.max_latency * (trips_left(cluster) - 1) <= recovery_time
+    and answered + 2 * network.max_latency * (trips_left(cluster) - 1) <= cluster.recovery_time()
 }
 
 // The most round trips that remain, including the one that's under way.
