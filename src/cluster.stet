@@ -162,6 +162,12 @@ pub fn Cluster.new(amount: Money, gift: Money = 0, takes_credit: Bool = false) -
   Cluster { saga: Saga(amount, gift, takes_credit) }
 }
 
+// The credit node's record forgets a refusal once it has freed the gift part, but the saga doesn't.
+pub fn Cluster.credit_outcome(self) -> credit.Outcome {
+  if @credit is :issued(amount) { return :as_credit(amount) }
+  if @saga.was_credit_refused { :credit_refused } else { :no_credit }
+}
+
 // The coordinator has no answer to wait for: the saga is new, or its timer ran out or was lost.
 pub fn Cluster.remind(edit self) -> MessageId? {
   // A timeout or a restart changes nothing that's saved, and does nothing but send.

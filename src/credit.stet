@@ -14,6 +14,9 @@ pub type Action =
   | issued_credit(Money)
   | freed_credit(Money)
 
+// The part that credit has had in a return's ending.
+pub type Outcome = no_credit | as_credit(Money) | credit_refused
+
 // `limit` is the most credit that the shopper's account can take now.
 pub fn Status.handle(edit self, request: Request, limit: Money) -> Action? {
   // Whatever the coordinator sends, only what's reserved is issued, and it stays issued.

@@ -1,6 +1,7 @@
 // What a simulation reports as it runs.
 import ./cluster { Action }
 import ./coordinator { Stage }
+import ./credit
 import ./messages { Message, Node }
 import ./network { Tick }
 import ./stock
@@ -15,4 +16,4 @@ pub type Step =
   | missed(Message)  // It reached a node that was down.
   | timed_out
   | resumed  // The coordinator found it unsettled after a restart.
-  | settled(Stage, stock.Status)
+  | settled(Stage, stock.Status, credit.Outcome)

@@ -115,9 +115,12 @@ test "the example file's returns end the same way under any seed" with scenarios
   })
 }
 
+const plain_header = "name,amount,condition,shelf_full,declines"
+const credit_header = "{plain_header},gift,takes_credit,credit_limit"
+
 // Runs the command on a file of these rows, and returns what it printed.
-fn output_for(rows: [Str], arguments: Str) -> Text {
-  write_file("returns.csv", "name,amount,condition,shelf_full,declines\n{rows.join("\n")}\n")
+fn output_for(rows: [Str], arguments: Str, header: Str = plain_header) -> Text {
+  write_file("returns.csv", "{header}\n{rows.join("\n")}\n")
   ran = run_command("returns.csv {arguments}")
   expect ran.exit_code == 0 and ran.stdout.ends_with(all_well)
   ran.stdout
@@ -155,6 +158,29 @@ test "only a fit item that's refunded with the shelf full ends as held" with sce
   })
 }
 
+test "an ending says what was given as credit, or that credit was refused" with scenarios {
+  (cells, ending) = each(
+    ("false,0,0.00,true,45.00", "refunded"),
+    ("true,2,0.00,true,0.00", "refunded: item held"),
+    ("false,2,20.00,false,20.00", "refunded: 20.00 as credit"),
+    ("true,0,20.00,true,45.00", "refunded: 20.00 as credit, item held"),
+    ("false,3,45.00,false,45.00", "refunded: 45.00 as credit"),
+    ("true,3,20.00,true,45.00", "refunded: 45.00 as credit, item held"),
+    ("false,3,20.00,false,45.00", "undone: card declined"),
+    ("true,0,20.00,true,19.99", "undone: credit refused"),
+    ("false,3,0.00,true,44.99", "undone: credit refused"),
+    ("false,3,20.00,true,44.99", "undone: credit refused"),
+  )
+  with_tool(() => {
+    output = output_for(["radio,45.00,fit,{cells}"], "--trace", credit_header)
+    expect output.count("SETTLED, {ending}\n") == 1 and output.count("  {ending}\n") == 1
+    expect total(output, "returns refunded") == Int(ending.starts_with("refunded"))
+    expect total(output, "of those, with the item held in the back room")
+      == Int(ending.ends_with("held"))
+    expect total(output, "returns undone") == Int(ending.starts_with("undone"))
+  })
+}
+
 test "with a file, --returns is ignored" with scenarios {
   with_tool(() => {
     write_file("returns.csv", example)
@@ -170,9 +196,6 @@ test "a mistake in the file exits with 2, and says where it is" with scenarios {
     expect ran.stderr.contains("line 2") and ran.stderr.contains("amount")
   })
 }
-
-const plain_header = "name,amount,condition,shelf_full,declines"
-const credit_header = "{plain_header},gift,takes_credit,credit_limit"
 
 fn expect_refusal(file: Str, column: Str) {
   with_tool(() => {

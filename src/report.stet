@@ -2,20 +2,24 @@
 import unicode
 import ./audit { Conduct }
 import ./coordinator { Stage }
+import ./credit
 import ./returns { Return }
 import ./simulation { Plan, Record }
 import ./stock
 
-pub table describe_stage(stage: Stage, stocked: stock.Status) -> Str {
-  :inspecting | _     => "inspecting"
-  :restocking | _     => "restocking"
-  :reserving  | _     => "reserving"
-  :refunding  | _     => "refunding"
-  :issuing    | _     => "issuing"
-  :undoing    | _     => "undoing"
-  :refunded   | :held => "refunded: item held"
-  :refunded   | _     => "refunded"
-  :undone     | _     => "undone: card declined"
+pub table describe_stage(stage: Stage, stocked: stock.Status, credited: credit.Outcome) -> Text {
+  :inspecting | _     | _                  => "inspecting"
+  :restocking | _     | _                  => "restocking"
+  :reserving  | _     | _                  => "reserving"
+  :refunding  | _     | _                  => "refunding"
+  :issuing    | _     | _                  => "issuing"
+  :undoing    | _     | _                  => "undoing"
+  :refunded   | :held | :as_credit(amount) => "refunded: {amount} as credit, item held"
+  :refunded   | _     | :as_credit(amount) => "refunded: {amount} as credit"
+  :refunded   | :held | _                  => "refunded: item held"
+  :refunded   | _     | _                  => "refunded"
+  :undone     | _     | :credit_refused    => "undone: credit refused"
+  :undone     | _     | _                  => "undone: card declined"
 }
 
 pub fn endings(items: [Return], records: [Record]) -> Text {
@@ -28,7 +32,11 @@ pub fn endings(items: [Return], records: [Record]) -> Text {
       item.condition.name,
       "{record.actions.count(action => action is :by_payment(_))}",
       if record.settled_at is some(tick) { "{tick}" } else { "never" },
-      if record.stage is some(stage) { describe_stage(stage, record.stock) } else { "not opened" },
+      if record.stage is some(stage) {
+        describe_stage(stage, record.stock, record.credit)
+      } else {
+        "not opened"
+      },
     ])
   }
 

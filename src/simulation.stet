@@ -2,6 +2,7 @@
 import random { Rng }
 import ./cluster { Action, Cluster, MessageId }
 import ./coordinator { Stage, timeout }
+import ./credit
 import ./events { Event, Step }
 import ./messages { Node }
 import ./network { Faults, Tick }
@@ -21,6 +22,7 @@ pub data Plan { seed: Int, faults: Faults = Faults {}, crashes: u32 = 0, faults_
 pub data Record {
   stage: Stage? = none,
   stock: stock.Status = :unseen,
+  credit: credit.Outcome = :no_credit,
   settled_at: Tick? = none,
   actions: List<Action> = [],
 }
@@ -170,7 +172,9 @@ fn Simulation.deliver(edit self, index: Size, id: MessageId) {
   if @clusters[index].saga.is_settled() and not @settled_at.has(index) {
     @settled_at[index] = @now
     _ = @timers.swap_remove(index)
-    @note(index, :settled(@clusters[index].saga.stage, @clusters[index].stock))
+    ended = @clusters[index]
+    step = Step.settled(ended.saga.stage, ended.stock, ended.credit_outcome())
+    @note(index, step)
   }
 
   if turn.sent is some(next) { @send(index, next) }
@@ -202,6 +206,7 @@ fn Simulation.record(self, index: Size) -> Record {
   Record {
     stage: opened.saga.stage,
     stock: opened.stock,
+    credit: opened.credit_outcome(),
     settled_at: @settled_at.get(index),
     actions: opened.actions,
   }

@@ -31,7 +31,8 @@ fn describe_step(tick: Tick, step: Step) -> Text {
     :missed(message) => "{message.recipient().name} is down, and misses {quote(message)}"
     :timed_out => "coordinator times out"
     :resumed => "coordinator resumes the return"
-    :settled(stage, stocked) => "SETTLED, {report.describe_stage(stage, stocked)}"
+    :settled(stage, stocked, credited) =>
+      "SETTLED, {report.describe_stage(stage, stocked, credited)}"
   }
 }
 

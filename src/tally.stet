@@ -63,11 +63,11 @@ fn Tally.observe_step(edit self, index: Size, step: Step) {
       @counts.increment(:refused)
       if @progress[index] == :undone { @counts.increment(:refused_undone) }
     }
-    :settled(:refunded, stocked) => {
+    :settled(:refunded, stocked, _) => {
       @counts.increment(:refunded)
       if stocked == :held { @counts.increment(:held) }
     }
-    :settled(_, _) => {
+    :settled(_, _, _) => {
       @progress[index] = :undone
       @counts.increment(:undone)
     }
