@@ -181,6 +181,22 @@ test "an ending says what was given as credit, or that credit was refused" with 
   })
 }
 
+test "the totals of money are exact for the largest amounts, over many runs" with scenarios {
+  most = "92233720368547758.07"
+  rows: List<Text> = [
+    "a,{most},fit,false,0,0.00,false,0.00",
+    "b,{most},fit,false,0,0.01,false,0.01",
+    "c,{most},fit,false,0,{most},false,{most}",
+    "d,{most},fit,false,3,0.01,true,{most}",
+    "undone,{most},fit,false,3,0.01,false,{most}",
+  ]
+  with_tool(() => {
+    output = output_for([rows.join("\n")], "--runs 11", credit_header)
+    expect output.contains("\n2,029,141,848,108,050,677.43  paid to cards\n")
+    expect output.contains("\n2,029,141,848,108,050,677.65  issued as store credit\n")
+  })
+}
+
 test "with a file, --returns is ignored" with scenarios {
   with_tool(() => {
     write_file("returns.csv", example)
@@ -333,19 +349,21 @@ test "a full shelf holds the item, and the refund goes ahead" with scenarios {
       return  amount  item  attempts  settled  ending
       sofa    640.00  fit          1       34  refunded: item held
 
-      1  returns refunded
-      1  of those, with the item held in the back room
-      0  returns undone
-      6  messages sent
-      0  messages lost
-      0  messages repeated
-      0  messages delayed
-      0  crashes
-      0  crashes between saving and sending
-      0  refunds asked about that had been paid
-      0  attempts asked about that hadn't arrived, and were voided
-      0  late or repeated refund requests refused
-      0  of those, refused after the return was undone
+           1  returns refunded
+           1  of those, with the item held in the back room
+           0  returns undone
+      640.00  paid to cards
+        0.00  issued as store credit
+           6  messages sent
+           0  messages lost
+           0  messages repeated
+           0  messages delayed
+           0  crashes
+           0  crashes between saving and sending
+           0  refunds asked about that had been paid
+           0  attempts asked about that hadn't arrived, and were voided
+           0  late or repeated refund requests refused
+           0  of those, refused after the return was undone
 
       """,
   )
@@ -363,19 +381,21 @@ test "held items are told apart in the table and the totals" with scenarios {
       chair    75.25  fit             4      915  refunded: item held
       desk    120.00  fit             4     1763  undone: card declined
 
-        4  returns refunded
-        2  of those, with the item held in the back room
-        1  returns undone
-      177  messages sent
-       43  messages lost
-       25  messages repeated
-       30  messages delayed
-       11  crashes
-        2  crashes between saving and sending
-        2  refunds asked about that had been paid
-        6  attempts asked about that hadn't arrived, and were voided
-        6  late or repeated refund requests refused
-        0  of those, refused after the return was undone
+           4  returns refunded
+           2  of those, with the item held in the back room
+           1  returns undone
+      758.75  paid to cards
+        0.00  issued as store credit
+         177  messages sent
+          43  messages lost
+          25  messages repeated
+          30  messages delayed
+          11  crashes
+           2  crashes between saving and sending
+           2  refunds asked about that had been paid
+           6  attempts asked about that hadn't arrived, and were voided
+           6  late or repeated refund requests refused
+           0  of those, refused after the return was undone
 
       """,
   )
@@ -410,19 +430,21 @@ test "a late \"restock\" doesn't shelve a held item" with scenarios {
       return  amount  item  attempts  settled  ending
       sofa    640.00  fit          1      664  refunded: item held
 
-      1  returns refunded
-      1  of those, with the item held in the back room
-      0  returns undone
-      7  messages sent
-      0  messages lost
-      3  messages repeated
-      2  messages delayed
-      0  crashes
-      0  crashes between saving and sending
-      0  refunds asked about that had been paid
-      0  attempts asked about that hadn't arrived, and were voided
-      0  late or repeated refund requests refused
-      0  of those, refused after the return was undone
+           1  returns refunded
+           1  of those, with the item held in the back room
+           0  returns undone
+      640.00  paid to cards
+        0.00  issued as store credit
+           7  messages sent
+           0  messages lost
+           3  messages repeated
+           2  messages delayed
+           0  crashes
+           0  crashes between saving and sending
+           0  refunds asked about that had been paid
+           0  attempts asked about that hadn't arrived, and were voided
+           0  late or repeated refund requests refused
+           0  of those, refused after the return was undone
 
       """,
   )
@@ -479,19 +501,21 @@ test "a held item leaves the back room before it's sent back" with scenarios {
       return  amount  item  attempts  settled  ending
       desk    120.00  fit          3      735  undone: card declined
 
-       0  returns refunded
-       0  of those, with the item held in the back room
-       1  returns undone
-      19  messages sent
-       3  messages lost
-       2  messages repeated
-       1  messages delayed
-       0  crashes
-       0  crashes between saving and sending
-       0  refunds asked about that had been paid
-       0  attempts asked about that hadn't arrived, and were voided
-       1  late or repeated refund requests refused
-       0  of those, refused after the return was undone
+         0  returns refunded
+         0  of those, with the item held in the back room
+         1  returns undone
+      0.00  paid to cards
+      0.00  issued as store credit
+        19  messages sent
+         3  messages lost
+         2  messages repeated
+         1  messages delayed
+         0  crashes
+         0  crashes between saving and sending
+         0  refunds asked about that had been paid
+         0  attempts asked about that hadn't arrived, and were voided
+         1  late or repeated refund requests refused
+         0  of those, refused after the return was undone
 
       """,
   )
@@ -533,19 +557,21 @@ test "a question about a voided attempt is answered, and isn't counted" with sce
       return  amount  item  attempts  settled  ending
       lamp     25.00  fit          2      182  refunded
 
-       1  returns refunded
-       0  of those, with the item held in the back room
-       0  returns undone
-      11  messages sent
-       1  messages lost
-       1  messages repeated
-       3  messages delayed
-       0  crashes
-       0  crashes between saving and sending
-       0  refunds asked about that had been paid
-       1  attempts asked about that hadn't arrived, and were voided
-       0  late or repeated refund requests refused
-       0  of those, refused after the return was undone
+          1  returns refunded
+          0  of those, with the item held in the back room
+          0  returns undone
+      25.00  paid to cards
+       0.00  issued as store credit
+         11  messages sent
+          1  messages lost
+          1  messages repeated
+          3  messages delayed
+          0  crashes
+          0  crashes between saving and sending
+          0  refunds asked about that had been paid
+          1  attempts asked about that hadn't arrived, and were voided
+          0  late or repeated refund requests refused
+          0  of those, refused after the return was undone
 
       """,
   )
@@ -559,19 +585,21 @@ test "a question about the attempt that paid is counted" with scenarios {
       return  amount  item  attempts  settled  ending
       lamp     25.00  fit          1      659  refunded
 
-      1  returns refunded
-      0  of those, with the item held in the back room
-      0  returns undone
-      9  messages sent
-      2  messages lost
-      2  messages repeated
-      0  messages delayed
-      0  crashes
-      0  crashes between saving and sending
-      1  refunds asked about that had been paid
-      0  attempts asked about that hadn't arrived, and were voided
-      0  late or repeated refund requests refused
-      0  of those, refused after the return was undone
+          1  returns refunded
+          0  of those, with the item held in the back room
+          0  returns undone
+      25.00  paid to cards
+       0.00  issued as store credit
+          9  messages sent
+          2  messages lost
+          2  messages repeated
+          0  messages delayed
+          0  crashes
+          0  crashes between saving and sending
+          1  refunds asked about that had been paid
+          0  attempts asked about that hadn't arrived, and were voided
+          0  late or repeated refund requests refused
+          0  of those, refused after the return was undone
 
       """,
   )
@@ -582,19 +610,21 @@ test "the totals of many runs count held items and doubtful payments" with scena
     mixed_rows,
     "--runs 200",
     """
-         800  returns refunded
-         400  of those, with the item held in the back room
-         200  returns undone
-      23,570  messages sent
-       4,594  messages lost
-       3,678  messages repeated
-       4,343  messages delayed
-       1,695  crashes
-         356  crashes between saving and sending
-         256  refunds asked about that had been paid
-       1,097  attempts asked about that hadn't arrived, and were voided
-         651  late or repeated refund requests refused
-          30  of those, refused after the return was undone
+             800  returns refunded
+             400  of those, with the item held in the back room
+             200  returns undone
+      151,750.00  paid to cards
+            0.00  issued as store credit
+          23,570  messages sent
+           4,594  messages lost
+           3,678  messages repeated
+           4,343  messages delayed
+           1,695  crashes
+             356  crashes between saving and sending
+             256  refunds asked about that had been paid
+           1,097  attempts asked about that hadn't arrived, and were voided
+             651  late or repeated refund requests refused
+              30  of those, refused after the return was undone
 
       """,
   )

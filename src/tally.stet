@@ -23,9 +23,14 @@ pub table Count  | label: Str {
 // As much of a return's past as the hard cases depend on.
 type Progress = open | paid(attempt: Int) | asked_after_paying | undone
 
+// Two amounts can add up to more than a Money holds. It would take 2^64 of them to fill this.
+type Cents = i128
+
 pub type Tally {
   counts: Map<Count, Int>,
   progress: Map<Size, Progress>,
+  card_cents: Cents = 0,
+  credit_cents: Cents = 0,
   has_just_saved: Bool = false,  // In the latest step, which is the one that any sending follows.
 }
 
@@ -51,8 +56,14 @@ fn Tally.observe_step(edit self, index: Size, step: Step) {
       if travel_times.any(network.is_delayed) { @counts.increment(:delayed) }
     }
     :unsent(_) => if @has_just_saved { @counts.increment(:unsent) }
-    :delivered(:request(:to_payment(:refund(attempt, _))), some(:by_payment(:paid_out(_)))) =>
+    :delivered(
+      :request(:to_payment(:refund(attempt, _))),
+      some(:by_payment(:paid_out(amount))),
+    ) => {
       @progress[index] = :paid(attempt)
+      @card_cents += amount.units
+    }
+    :delivered(_, some(:by_credit(:issued_credit(amount)))) => @credit_cents += amount.units
     :delivered(_, some(:by_payment(:voided_attempt))) => @counts.increment(:voided)
     :delivered(:request(:to_payment(:resolve(attempt))), none)
         if @progress[index] == :paid(attempt) => {
@@ -80,6 +91,15 @@ fn Tally.observe_step(edit self, index: Size, step: Step) {
 
 pub fn Tally.summary(self) -> Text {
   var rows = List<List<Text>>()
-  for count in Count.all { rows.push([@of(count).with_commas(), count.label]) }
+  for count in Count.all {
+    rows.push([@of(count).with_commas(), count.label])
+    if count == :undone {
+      rows.push([money_text(@card_cents), "paid to cards"])
+      rows.push([money_text(@credit_cents), "issued as store credit"])
+    }
+  }
+
   unicode.format_table(rows, [:right])
 }
+
+fn money_text(cents: Cents) -> Text { "{cents / 100}.{Int(cents % 100).zero_pad(2)}".with_commas() }

@@ -55,3 +55,6 @@ test "a crash before a reminder isn't one between saving and sending" {
 
   expect tally.of(:unsent) == 0
 }
+
+expect money_text(0) == "0.00" and money_text(5) == "0.05" and money_text(999_99) == "999.99"
+expect money_text(1_234_50) == "1,234.50"
