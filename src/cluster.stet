@@ -45,9 +45,36 @@ pub type Cluster {
   pub readonly actions: List<Action> = [],
 }
   // Nobody is refunded twice, or for the wrong amount.
-  claim payouts(@actions) <= 1
+  claim payouts(@actions) <= 1 and issues(@actions) <= 1
+  claim cents_to_card(@actions) + cents_as_credit(@actions) <= @saga.amount.units
+
+  // The gift part never goes to the card.
   claim every action in @actions {
-    if action is :by_payment(:paid_out(amount)) { amount == @saga.amount }
+    if action is :by_payment(:paid_out(amount)) {
+      amount > 0 and amount.units == @saga.amount.units - @saga.gift.units
+    }
+  }
+
+  // The rest only becomes credit by consent, after three declines.
+  claim every action in @actions {
+    if action
+        is :by_credit(:reserved_credit(amount) | :over_limit(amount) | :issued_credit(amount)) {
+      (amount == @saga.gift and amount > 0)
+        or (amount == @saga.amount and @saga.takes_credit and declines(@actions) == 3)
+    }
+  }
+
+  // Credit is only issued as it was reserved, only to complete the refund, and is never freed then.
+  claim if @credit is :issued(amount) { times(@actions, :by_credit(:reserved_credit(amount))) > 0 }
+  claim if issues(@actions) > 0 {
+    cents_to_card(@actions) + cents_as_credit(@actions) == @saga.amount.units
+      and frees(@actions) == 0
+  }
+
+  // No credit is left reserved once a return has settled, or its item has begun to go back.
+  claim if @saga.stage is :refunded | :undone or has_begun_to_go_back(@actions) {
+    @credit is not :reserved(_) | :refused(some(_))
+      and (reservations(@actions) == 0 or issues(@actions) + frees(@actions) == 1)
   }
 
   // An item is shelved or held at most once, never both, and never if it was ever found damaged.
@@ -63,31 +90,40 @@ pub type Cluster {
   // The stock node's record, which an ending's words come from, says where the item really is.
   claim (@stock == :held) == (in_back_room(@actions) == 1)
 
-  // The card alone decides the ending, whatever the shelf answered.
-  claim if @saga.stage is :undoing | :undone { times(@actions, :by_payment(:card_declined)) == 3 }
-  claim if @saga.stage == :refunded { times(@actions, :by_payment(:card_declined)) < 3 }
+  // The card and the credit limit alone decide the ending, whatever the shelf answered.
+  claim if @saga.stage is :undoing | :undone {
+    refusals(@actions) == 1 or (declines(@actions) == 3 and not @saga.takes_credit)
+  }
 
-  // Once any undoing has begun, nothing has been paid. This holds at every later moment too.
+  claim if @saga.stage == :refunded {
+    refusals(@actions) == 0
+      and (declines(@actions) < 3 or (declines(@actions) == 3 and @saga.takes_credit))
+  }
+
+  // Once any undoing has begun, nothing has been paid or issued. This holds at every later moment
+  // too.
   claim if @saga.stage is :undoing | :undone
-      or times(@actions, :by_stock(:unstocked)) > 0
-      or times(@actions, :by_stock(:released_item)) > 0
-      or times(@actions, :by_inspection(:sent_item_back)) > 0 {
-        payouts(@actions) == 0
+      or frees(@actions) > 0
+      or has_begun_to_go_back(@actions) {
+        payouts(@actions) == 0 and issues(@actions) == 0
       }
 
-  // A retry or a compensation is only sent once every earlier attempt is closed and unpaid.
+  // A retry, a compensation or a request for more credit than the gift part is only sent once every
+  // earlier attempt is closed and unpaid.
   claim every message in @sent {
     match message {
       :request(:to_payment(:refund(attempt, _))) => is_closed_unpaid(@payment, attempt - 1)
-      :request(:to_stock(:unstock) | :to_inspection(:send_back)) =>
+      :request(:to_stock(:unstock) | :to_inspection(:send_back) | :to_credit(:unreserve)) =>
         is_closed_unpaid(@payment, @saga.attempt)
+      :request(:to_credit(:reserve(amount) | :issue(amount))) =>
+        amount == @saga.gift or is_closed_unpaid(@payment, @saga.attempt)
       else => true
     }
   }
 
   // A refunded shopper has the money, and the store has the item, shelved or held if it's fit.
   claim if @saga.stage == :refunded {
-    payouts(@actions) == 1
+    cents_to_card(@actions) + cents_as_credit(@actions) == @saga.amount.units
       and times(@actions, :by_inspection(:sent_item_back)) == 0
       and on_shelf(@actions) + in_back_room(@actions) == findings(@actions, :fit)
   }
@@ -102,9 +138,13 @@ pub type Cluster {
   // Why those stay true.
   claim records_match_actions(@inspection, @stock, @payment, @actions)
   claim saga_matches_records(@saga, @inspection, @stock, @payment, @actions)
+  claim credit_matches_actions(@credit, @saga, @actions)
+  claim saga_matches_credit(@saga, @credit)
   claim every message in @sent {
     is_harmless(message, @saga, @inspection, @stock, @payment, findings(@actions, :fit))
   }
+
+  claim every message in @sent { is_harmless_to_credit(message, @saga, @credit) }
 
 spec fn times(actions: [Action], wanted: Action) -> Int {
   actions.count(action => action == wanted)
@@ -116,6 +156,38 @@ spec fn findings(actions: [Action], condition: inspection.Condition) -> Int {
 
 spec fn payouts(actions: [Action]) -> Int {
   actions.count(action => action is :by_payment(:paid_out(_)))
+}
+
+spec fn declines(actions: [Action]) -> Int { times(actions, :by_payment(:card_declined)) }
+
+spec fn reservations(actions: [Action]) -> Int {
+  actions.count(action => action is :by_credit(:reserved_credit(_)))
+}
+
+spec fn refusals(actions: [Action]) -> Int {
+  actions.count(action => action is :by_credit(:over_limit(_)))
+}
+
+spec fn issues(actions: [Action]) -> Int {
+  actions.count(action => action is :by_credit(:issued_credit(_)))
+}
+
+spec fn frees(actions: [Action]) -> Int {
+  actions.count(action => action is :by_credit(:freed_credit(_)))
+}
+
+spec fn cents_to_card(actions: [Action]) -> Int {
+  actions.sum(action => if action is :by_payment(:paid_out(amount)) { amount.units } else { 0 })
+}
+
+spec fn cents_as_credit(actions: [Action]) -> Int {
+  actions.sum(action => if action is :by_credit(:issued_credit(amount)) { amount.units } else { 0 })
+}
+
+spec fn has_begun_to_go_back(actions: [Action]) -> Bool {
+  times(actions, :by_stock(:unstocked)) > 0
+    or times(actions, :by_stock(:released_item)) > 0
+    or times(actions, :by_inspection(:sent_item_back)) > 0
 }
 
 spec fn intakes(actions: [Action]) -> Int {
@@ -164,6 +236,10 @@ pub fn Cluster.new(amount: Money, gift: Money = 0, takes_credit: Bool = false) -
 
 // The credit node's record forgets a refusal once it has freed the gift part, but the saga doesn't.
 pub fn Cluster.credit_outcome(self) -> credit.Outcome {
+  claim (if result is :as_credit(amount) { amount.units } else { 0 }) == cents_as_credit(@actions)
+  claim (result is :as_credit(_)) == (issues(@actions) == 1)
+  claim if @saga.stage == :undone { (result == :credit_refused) == (refusals(@actions) == 1) }
+
   if @credit is :issued(amount) { return :as_credit(amount) }
   if @saga.was_credit_refused { :credit_refused } else { :no_credit }
 }
@@ -202,6 +278,12 @@ pub fn Cluster.deliver(edit self, id: MessageId, outside: Outside) -> Turn {
   claim if old @saga.stage == :refunding and not answers((old @sent)[id], old @saga.attempt) {
     @saga == old @saga and every message in @sent[old @sent.size..] { message is :reply(_) }
   }
+
+  // Nor does a late request reserve, issue or free any credit meanwhile.
+  claim if old @saga.stage == :refunding { result.action is not some(:by_credit(_)) }
+
+  // The card isn't tried once credit has been refused.
+  claim if refusals(old @actions) > 0 { result.action is not some(:by_payment(_)) }
 
   // What the caller is given to send is always new.
   claim if result.sent is some(next) { old @sent.size <= next < @sent.size }

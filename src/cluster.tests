@@ -9,7 +9,7 @@ fn Cluster.round_trip(edit self, request: MessageId?, outside: Outside) -> Messa
   @deliver(reply else panic("every request is answered"), outside).sent
 }
 
-fn Cluster.finish(edit self, outside: Outside) { @settle_undisturbed([outside; 7]) }
+fn Cluster.finish(edit self, outside: Outside) { @settle_undisturbed([outside; 10]) }
 
 // Runs a new return as far as its first refund request, which is left undelivered.
 fn Cluster.reach_refund(edit self) -> MessageId {
@@ -97,6 +97,15 @@ test "the slowest recovery takes all 190 ticks" {
   expect slowest_recovery().last()?.0 == 190
   expect cluster.recover(50, slowest_recovery())
   expect cluster.saga.stage == :undone
+}
+
+test "with credit, the slowest recovery takes ten round trips and all 250 ticks" {
+  outside = Outside { ..card_declines, credit_limit: 44.99 }
+  var cluster = Cluster(45.00, 20.00, takes_credit: true)
+  var schedule: List<(Tick, Happening)> = [(50, :timeout)]
+  for id in 0..20 { schedule.push((60 + 10 * id, :arrival(id, outside))) }
+  expect schedule.last()?.0 == 250 and cluster.recover(50, schedule)
+  expect cluster.saga.stage == :undone and cluster.sent.size == 20
 }
 
 test "a recovery has no lost message, no slow one and no early timeout" {

@@ -1,37 +1,28 @@
 // Whatever the faults have done to a return, one timeout and seven undisturbed round trips settle
 // it. The longest way is an inspection, a restocking, three declines and two compensations.
+// Credit adds up to three: reserving the gift part, a refusal of the whole amount, and freeing.
 part of cluster
 
-// `outside` has the world's answers for each round trip, which may be any.
-pub fn Cluster.settle_undisturbed(edit self, outside: [Outside; 7]) {
-  claim @saga.stage is :refunded | :undone
-
-  var next = @remind()
-  for trip in 0..7 {
-    invariant if next is some(id) {
-      id < @sent.size and round_trips_left(self, @sent[id]) is some(left) and left <= 7 - trip
-    } else {
-      @saga.is_settled()
-    }
-
-    request = next else return
-    reply = @deliver(request, outside[trip]).sent else return
-    next = @deliver(reply, outside[trip]).sent
-  }
+fn credit_trips(saga: Saga) -> Int {
+  if saga.gift > 0 or saga.takes_credit { 3 } else { 0 }
 }
 
-// The most round trips that remain, or none if `next` isn't a request that moves the saga on.
-spec fn round_trips_left(cluster: Cluster, next: Message) -> Int? {
-  saga = cluster.saga
-  match (saga.stage, next) {
-    (:inspecting, :request(:to_inspection(:inspect))) => 7
-    (:restocking, :request(:to_stock(:restock))) => 6
-    (:refunding, :request(:to_payment(:resolve(attempt)))) if attempt == saga.attempt =>
-      6 - saga.declines
-    (:refunding, :request(:to_payment(:refund(attempt, _))))
-      if attempt == saga.attempt and attempt > cluster.payment.attempt => 5 - saga.declines
-    (:undoing, :request(:to_stock(:unstock))) if saga.compensations.size == 2 => 2
-    (:undoing, :request(:to_inspection(:send_back))) => 1
-    else => none
+// `outside` has the world's answers for each round trip, which may be any.
+pub fn Cluster.settle_undisturbed(edit self, outside: [Outside; 10]) {
+  claim @saga.stage is :refunded | :undone
+
+  var next = @time_out()
+  trips = 7 + credit_trips(@saga)
+  for trip in 0..trips {
+    invariant if next is some(id) { id < @sent.size }
+    invariant @saga.is_settled()
+      or (next is some(id)
+        and is_next(self, id)
+        and @sent[id] is :request(_)
+        and 1 <= trips_left(self) <= trips - trip)
+
+    request = next else return
+    reply = @arrive(request, outside[trip]) else return
+    next = @arrive(reply, outside[trip])
   }
 }

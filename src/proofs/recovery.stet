@@ -80,11 +80,13 @@ spec fn trips_left(cluster: Cluster) -> Int {
   may_be_voided = cluster.sent.has(:request(:to_payment(:resolve(saga.attempt))))
     or (cluster.payment.attempt == saga.attempt and cluster.payment.outcome == :voided)
 
+  with_credit = one_if(saga.gift > 0 or saga.takes_credit)
   match saga.stage {
-    :inspecting => 7
-    :restocking | :reserving => 6
+    :inspecting => 7 + 3 * with_credit
+    :restocking => 6 + 3 * with_credit
+    :reserving => if saga.declines < 3 { 8 } else { 4 }
+    :refunding => 5 - saga.declines + one_if(may_be_voided) + 2 * with_credit
     :issuing => 1
-    :refunding => 5 - saga.declines + one_if(may_be_voided)
     :undoing => saga.compensations.size
     :refunded | :undone => 0
   }
@@ -96,10 +98,18 @@ spec fn is_awaited(saga: Saga, message: Message) -> Bool {
     (:inspecting, :request(:to_inspection(:inspect)) | :reply(:from_inspection(:inspected(_)))) =>
       true
     (:restocking, :request(:to_stock(:restock)) | :reply(:from_stock(:shelved | :held))) => true
+    (
+      :reserving,
+      :request(:to_credit(:reserve(amount))) | :reply(:from_credit(:reserved(amount))),
+    ) => amount == credit_due(saga)
+    (:reserving, :reply(:from_credit(:refused(_)))) => true
     (:refunding, :request(:to_payment(request))) => request.attempt() == saga.attempt
     (:refunding, :reply(:from_payment(status))) => status.attempt == saga.attempt
+    (:issuing, :request(:to_credit(:issue(_))) | :reply(:from_credit(:issued(_)))) => true
+    (:undoing, :request(:to_credit(:unreserve)) | :reply(:from_credit(:freed))) =>
+      may_unreserve(saga)
     (:undoing, :request(:to_stock(:unstock)) | :reply(:from_stock(:withdrawn))) =>
-      saga.compensations.size == 2
+      saga.compensations == [:send_back, :unstock]
     (:undoing, :request(:to_inspection(:send_back)) | :reply(:from_inspection(:sent_back))) =>
       saga.compensations.size == 1
     else => false
@@ -113,7 +123,8 @@ spec fn is_next(cluster: Cluster, sent: MessageId?) -> Bool {
 
 fn Cluster.time_out(edit self) -> MessageId? {
   claim @saga == old @saga
-  claim @saga.is_settled() or (is_next(self, result) and 1 <= trips_left(self) <= 7)
+  claim @saga.is_settled()
+    or (is_next(self, result) and 1 <= trips_left(self) <= 7 + credit_trips(@saga))
   claim if result is some(id) { id < @sent.size and @sent[id] is :request(_) }
 
   @remind()
@@ -128,8 +139,9 @@ fn Cluster.arrive(edit self, id: MessageId, outside: Outside) -> MessageId? {
       and (@sent[next] is :request(_)) == (@saga != old @saga)
   }
 
+  claim @saga.gift == old @saga.gift and @saga.takes_credit == old @saga.takes_credit
   claim if (old @saga).is_settled() { @saga == old @saga }
-  claim @saga.is_settled() or 1 <= trips_left(self) <= 7
+  claim @saga.is_settled() or 1 <= trips_left(self) <= 7 + credit_trips(@saga)
 
   // No message sets the saga back, and any that moves it on starts the next round trip.
   claim trips_left(self) <= trips_left(old self) - one_if(@saga != old @saga)

@@ -34,18 +34,23 @@ spec fn saga_matches_records(
   is_decided = paid.attempt == saga.attempt
   has_unheard_decline = saga.stage == :refunding and is_decided and paid.outcome == :declined
   is_before_refund = saga.attempt == 0 and saga.declines == 0 and paid == payment.Status {}
-  has_item = saga.compensations == [:send_back]
+  has_item = saga.compensations == [:send_back] or saga.compensations == [:send_back, :unreserve]
   stocks_item = saga.compensations == [:send_back, :unstock]
+    or saga.compensations == [:send_back, :unstock, :unreserve]
   is_out_of_stock =
     stocked == :withdrawn or (stocked == :unseen and findings(actions, :damaged) == 1)
-  has_failed = is_decided and paid.outcome != :paid and saga.declines == 3
-  is_ready_to_pay = saga.attempt >= 1
-    and saga.declines < 3
-    and ((stocks_item and inspected == :inspected(:fit) and stocked is :shelved | :held)
-      or (has_item and inspected == :inspected(:damaged) and stocked == :unseen))
+  is_taken_in = (stocks_item and inspected == :inspected(:fit) and stocked is :shelved | :held)
+    or (has_item and inspected == :inspected(:damaged) and stocked == :unseen)
+  has_card_part = saga.gift < saga.amount
+  is_trying_card = has_card_part and saga.attempt >= 1 and saga.declines < 3
+  is_card_dead = has_card_part and is_decided and paid.outcome != :paid and saga.declines == 3
+  has_failed = (is_card_dead and saga.was_credit_refused == saga.takes_credit)
+    or (is_before_refund and saga.was_credit_refused)
 
-  times(actions, :by_payment(:card_declined)) == saga.declines + one_if(has_unheard_decline)
+  declines(actions) == saga.declines + one_if(has_unheard_decline)
     and saga.declines >= 0
+    and cents_to_card(actions)
+      == (if paid.outcome == :paid { saga.amount.units - saga.gift.units } else { 0 })
     and match saga.stage {
       :inspecting => is_before_refund
         and saga.compensations.is_empty()
@@ -53,15 +58,67 @@ spec fn saga_matches_records(
         and stocked == :unseen
       :restocking =>
         is_before_refund and has_item and inspected == :inspected(:fit) and stocked != :withdrawn
-      :refunding => is_ready_to_pay
+      :reserving => is_taken_in and (is_before_refund or (is_card_dead and saga.takes_credit))
+      :refunding => is_taken_in
+        and is_trying_card
         and (is_decided or (paid.attempt == saga.attempt - 1 and paid.outcome != :paid))
-      :reserving | :issuing => true
-      :refunded => is_ready_to_pay and is_decided and paid.outcome == :paid
+      :issuing | :refunded => is_taken_in
+        and ((is_trying_card and is_decided and paid.outcome == :paid)
+          or (is_before_refund and not has_card_part)
+          or (is_card_dead and saga.takes_credit))
+      :undoing if may_unreserve(saga) => has_failed and is_taken_in
       :undoing => has_failed
         and ((stocks_item and inspected == :inspected(:fit) and stocked != :unseen)
           or (has_item and is_out_of_stock and inspected != :unseen))
-      :undone => has_failed and is_out_of_stock and inspected == :sent_back
+      :undone =>
+        has_failed and saga.compensations.is_empty() and is_out_of_stock and inspected == :sent_back
     }
+}
+
+spec fn may_unreserve(saga: Saga) -> Bool { saga.compensations.last() == :unreserve }
+
+spec fn credit_due(saga: Saga) -> Money {
+  if saga.declines < 3 { saga.gift } else { saga.amount }
+}
+
+spec fn has_ever_reserved(credited: credit.Status) -> Bool {
+  credited is not :unseen | :refused(none)
+}
+
+// The credit node's record tells what it has done, apart from a refusal that it has since
+// forgotten.
+spec fn credit_matches_actions(credited: credit.Status, saga: Saga, actions: [Action]) -> Bool {
+  (reservations(actions) > 0) == has_ever_reserved(credited)
+    and refusals(actions) == one_if(credited is :refused(_) or saga.was_credit_refused)
+    and issues(actions) == one_if(credited is :issued(_))
+    and frees(actions) == one_if(credited == :freed)
+    and cents_as_credit(actions) == (if credited is :issued(amount) { amount.units } else { 0 })
+    and (credited is not :reserved(held) or times(actions, :by_credit(:reserved_credit(held))) > 0)
+}
+
+// The credit node too is at most one request ahead of the coordinator.
+spec fn saga_matches_credit(saga: Saga, credited: credit.Status) -> Bool {
+  due = credit_due(saga)
+  is_reserved = may_unreserve(saga)
+  has_gift = saga.gift > 0
+
+  // What the coordinator has heard that the node holds, and the same after a refusal.
+  holding: credit.Status = if is_reserved { :reserved(saga.gift) } else { :unseen }
+  refusing: credit.Status = if is_reserved { :refused(saga.gift) } else { :refused(none) }
+
+  if saga.was_credit_refused and saga.stage is not :undoing | :undone { return false }
+  match saga.stage {
+    :inspecting | :restocking => not is_reserved and credited == :unseen
+    :reserving => due > 0
+      and is_reserved == (has_gift and saga.declines == 3)
+      and (credited == holding or credited == refusing or credited == :reserved(due))
+    :refunding => is_reserved == has_gift and credited == holding
+    :issuing => due > 0 and (credited == :reserved(due) or credited == :issued(due))
+    :refunded => if due > 0 { credited == :issued(due) } else { credited == :unseen }
+    :undoing | :undone if credited == :freed => true
+    :undoing | :undone if saga.was_credit_refused => credited == refusing
+    :undoing | :undone => credited == holding and is_reserved == has_gift
+  }
 }
 
 // What stays true of a message from when it's sent, and so whenever it arrives.
@@ -78,9 +135,10 @@ spec fn is_harmless(
     :request(:to_inspection(:send_back)) =>
       saga.stage == :undone or (saga.stage is :undoing and saga.compensations == [:send_back])
     :request(:to_stock(:restock)) => saga.stage != :inspecting and fit_findings == 1
-    :request(:to_stock(:unstock)) => saga.stage is :undoing | :undone and stocked != :unseen
+    :request(:to_stock(:unstock)) =>
+      saga.stage is :undoing | :undone and stocked != :unseen and not may_unreserve(saga)
     :request(:to_payment(:refund(attempt, amount))) =>
-      1 <= attempt <= saga.attempt and amount == saga.amount
+      1 <= attempt <= saga.attempt and amount.units == saga.amount.units - saga.gift.units
     :request(:to_payment(:resolve(attempt))) => 1 <= attempt <= saga.attempt
     :reply(:from_inspection(:inspected(condition))) =>
       inspected == :inspected(condition) or inspected == :sent_back
@@ -89,5 +147,24 @@ spec fn is_harmless(
       status != :unseen and (stocked == status or stocked == :withdrawn)
     :reply(:from_payment(status)) => status.attempt < paid.attempt or status == paid
     :request(:to_credit(_)) | :reply(:from_credit(_)) => true
+  }
+}
+
+// The same, of a message to or from the credit node.
+spec fn is_harmless_to_credit(message: Message, saga: Saga, credited: credit.Status) -> Bool {
+  match message {
+    :request(:to_credit(:reserve(amount))) => saga.stage is not :inspecting | :restocking
+      and amount > 0
+      and (amount == saga.gift
+        or (amount == saga.amount and saga.takes_credit and saga.declines == 3))
+    :request(:to_credit(:issue(amount))) =>
+      saga.stage is :issuing | :refunded and amount > 0 and amount == credit_due(saga)
+    :request(:to_credit(:unreserve)) =>
+      saga.stage is :undoing | :undone and has_ever_reserved(credited)
+    :reply(:from_credit(:reserved(amount))) => has_ever_reserved(credited)
+      and (amount == saga.gift or credited == :reserved(amount) or credited == :issued(amount))
+    :reply(:from_credit(status)) =>
+      status != :unseen and (credited == status or (status is :refused(_) and credited == :freed))
+    else => true
   }
 }
