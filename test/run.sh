@@ -10,7 +10,7 @@ passes() {
 
 # Many seeds, which between them have to meet every hard case.
 passes --runs 10000
-if grep '^ *0  ' out; then echo "no run met that case"; exit 1; fi
+if grep -E '^ *0(\.00)?  ' out; then echo "no run met that case"; exit 1; fi
 
 # Each kind of fault at its worst.
 passes --runs 500 --loss 100
