@@ -1,9 +1,11 @@
 # Returned goods refund saga
 
 A coordinator has each returned item inspected, restocked if it's fit to sell, and refunded. If the
-shelf is full, the item is held in the back room and the refund goes ahead. If the card declines
-three times, the coordinator undoes the earlier steps. The four nodes run on a simulated network
-that loses, delays and repeats messages while they crash and restart. A seed repeats a run exactly.
+shelf is full, the item is held in the back room and the refund goes ahead. What was paid by gift
+card goes back as store credit, and so does the rest if the card declines three times and the
+shopper takes credit. If the shopper doesn't, or the credit is refused, the coordinator undoes the
+earlier steps. The five nodes run on a simulated network that loses, delays and repeats messages
+while they crash and restart. A seed repeats a run exactly.
 
 ## Running it
 
@@ -25,9 +27,12 @@ take it. These are some of its lines:
 
 `--help` lists the options. A file of returns has the columns of examples/returns.csv: `condition`
 is fit or damaged, `shelf_full` says that there's no room at first, and `declines` is how many
-refunds the card turns down before it works. The exit code is 0 if every rule held, 1 if one was
-broken, 2 for a mistake in the options or the file, and 3 if output was lost. A closed pipe, as
-after `| head`, ends it quietly with 141.
+refunds the card turns down before it works. It may have three more, all or none: `gift` is the part
+of `amount` that was paid by gift card, `takes_credit` says that the shopper accepts credit for a
+dead card, and `credit_limit` is the most credit that the shopper's account can take.
+
+The exit code is 0 if every rule held, 1 if one was broken, 2 for a mistake in the options or the
+file, and 3 if output was lost. A closed pipe, as after `| head`, ends it quietly with 141.
 
 ## How it works
 
@@ -35,46 +40,58 @@ after `| head`, ends it quietly with 141.
 |-|-|-|-|
 | inspection | find the item fit or damaged | send it back to the shopper | its first finding, or that the item has gone back |
 | stock | shelve a fit item, or hold it if there's no room | take it off the shelf or out of the back room | shelved, held or withdrawn |
-| payment | pay a numbered attempt | none, as it's last | its latest attempt, and how that ended |
-| coordinator | | | the amount, the stage, the compensations, the attempt and the declines |
+| credit | reserve the gift part, or the whole amount for a dead card | free the reservation | reserved, refused, issued or freed |
+| payment | pay the rest, by a numbered attempt | none, as nothing can fail once it has paid | its latest attempt, and how that ended |
+| credit | issue what's reserved | none, as it's last | as above |
+| coordinator | | | the amount, the gift part, the consent, the stage, the compensations, the attempt, the declines and any refusal |
 
 Each node saves before it sends, and a request is answered with what's saved, so a repeat does no
 harm. The coordinator sends each attempt at a refund once. After a timeout or a restart it only
 asks how that attempt ended. If the payment node hasn't seen the attempt, it voids it before it
 answers, so "not paid" stays true when the request turns up. Only that answer, or a decline, lets
-the coordinator go on to a new attempt or to undoing the return.
+the coordinator go on to a new attempt, to credit or to undoing the return.
 
-The nodes' rules are in src/coordinator.stet, inspection.stet, stock.stet and payment.stet.
-src/cluster.stet joins them and states the claims, and src/simulation.stet drives it.
+The nodes' rules are in src/coordinator.stet, inspection.stet, stock.stet, payment.stet and
+credit.stet. src/cluster.stet joins them and states the claims, and src/simulation.stet drives it.
 
 ## What's proved
 
 These hold for each return, in the code that the simulation runs, for any order, loss or repetition
-of its messages, any timeouts, and any answers from the inspector, the shelf and the card. They
-take a node's action and its saving to be one write. A crash is then a lost message, and a restart
-a timeout.
+of its messages, any timeouts, and any answers from the inspector, the shelf, the card and the
+shopper's account. They take a node's action and its saving to be one write. A crash is then a lost
+message, and a restart a timeout.
 
-- It's refunded at most once, and only for the amount that it was opened with.
+- The card is paid at most once, and credit is issued at most once. Together they never come to more
+  than the amount that the return was opened with, and to exactly that if it ends refunded.
+- The card is only ever paid the amount less the gift part. The rest is reserved or issued as credit
+  only if the shopper takes credit and the card has really declined three times.
+- Credit is reserved only within the limit, and refused only over it. It's issued only as it was
+  reserved, only when that completes the refund, and is never freed afterward.
+- A late "reserve" never lowers a reservation, and does nothing after a refusal, an issue or a
+  freeing. The card isn't tried after a refusal.
+- No credit is reserved once the return has settled, or its item has begun to go back.
 - Its item is shelved or held at most once, never both, and never if it was found damaged. It's
   shelved only if there was room, and held only if there was none.
 - A full shelf never decides its refund. The coordinator does the same for a held item as for a
-  shelved one, and the undoing begins only when the card has really declined three times.
-- Once its undoing has begun, it hasn't paid out and never will.
+  shelved one. The undoing begins only when credit has really been refused, or the card has really
+  declined three times and the shopper doesn't take credit.
+- Once its undoing has begun, it hasn't paid out or been given credit, and never will.
 - While a refund is uncertain, the coordinator only asks about it, and only the payment node's
-  answer about that attempt moves it on. No retry or compensation is sent until every earlier
-  attempt is closed and unpaid.
-- If it ends refunded, the money was paid and the store kept the item, on the shelf or in the back
-  room if it's fit. If it ends undone, the item is in neither, and is back with the shopper.
+  answer about that attempt moves it on. No credit is reserved, issued or freed meanwhile, even by
+  a late request. No retry or compensation is sent until every earlier attempt is closed and unpaid.
+- If it ends refunded, the store kept the item, on the shelf or in the back room if it's fit. If it
+  ends undone, the item is in neither, and is back with the shopper.
 - Its item is only taken from where it was put, and only sent back once it's in neither place. The
   stock node's record says "held" just while the item is in the back room.
 - What a node records is what the inspector, the shelf or the card answered it.
 - A return that's being undone can only end undone. Once a return has ended, no message changes its
   ending, or makes a node pay, shelve, hold or do anything but answer.
 - Once the network is healthy and every node is up, it settles within 190 ticks: one timeout and
-  seven round trips. That's from any state that faults can leave it in, and whichever late or
-  repeated messages arrive meanwhile. Healthy means that each new message arrives within 10 ticks,
-  and that the coordinator times out just when it has waited 50. Those conditions are written out
-  in src/proofs/recovery.stet. That the simulator meets them is only tested, by replaying its runs.
+  seven round trips. With a gift part or a shopper who takes credit, it's 250 ticks and ten trips.
+  That's from any state that faults can leave it in, and whichever late or repeated messages arrive
+  meanwhile. Healthy means that each new message arrives within 10 ticks, and that the coordinator
+  times out just when it has waited 50. Those conditions are written out in
+  src/proofs/recovery.stet. That the simulator meets them is only tested, by replaying its runs.
 
 Two things are proved about the command:
 
@@ -88,21 +105,26 @@ The limits in package.stet keep the clock and unseeded random numbers out of the
 
 ## What's only tested or checked
 
-Every run is audited for rules 1 to 6 of NOTES.md, and that's what "no rule was broken" means. The
-audit compares each payment, shelving and hold with the return as it was given. It follows the
-coordinator's messages, to see that nothing is retried, reversed or settled while a refund is
-uncertain. And it allows 500 ticks to settle after the faults stop, which covers the 300 that a
-node may take to restart and the 190 above. It doesn't run a seed twice to check rule 7.
+Every run is audited for rules 1 to 6 of NOTES.md and for credit over the limit, and that's what "no
+rule was broken" means. The audit compares each payment, issue of credit, shelving and hold with the
+return as it was given. It follows the messages, to see that nothing is retried, reversed or settled
+while a refund is uncertain or a credit request is unanswered, and that no credit is reserved when a
+return settles or when the run ends. And it allows 500 ticks to settle after the faults stop, or 560
+with credit, which covers the 300 that a node may take to restart and the 190 or 250 above. It
+doesn't run a seed twice to check rule 7.
 
 The rest is only tested:
 
 - Faults change no ending: tests compare each one with what a clerk would do by hand.
 - A full shelf changes no tick or message of a whole run, apart from the words for holding an item.
+- Each return's gift part, consent and limit reach the nodes as they were given, and made-up returns
+  meet every path. The credit node crashes only in a run that may need it.
 - The simulator delivers each copy of a message at its planned tick, and no other. Its timers,
   crashes and restarts keep to NOTES.md, it keeps returns apart, and a seed repeats its run.
 - Each option reaches the simulation, and causes its own fault and no other.
 - The audit catches each harm in forged runs, and the command then names the seed and exits with 1.
 - The totals about refunds count just the hard cases that the payment node met, and a return is
   printed and counted as "item held" just if it was refunded with its item in the back room.
+- The two totals of money are exact, even for the largest amounts.
 - Reading the file, which includes refusing a return that's listed twice, and all that's printed.
 - A run's time grows about in step with its events.
