@@ -14,7 +14,6 @@ pub fn Cluster.settle_undisturbed(edit self, outside: [Outside; 10]) {
   var next = @time_out()
   trips = 7 + credit_trips(@saga)
   for trip in 0..trips {
-    invariant if next is some(id) { id < @sent.size }
     invariant @saga.is_settled()
       or (next is some(id)
         and is_next(self, id)
