@@ -69,7 +69,7 @@ message, and a restart a timeout.
   reserved, only when that completes the refund, and is never freed afterward.
 - A late "reserve" never lowers a reservation, and does nothing after a refusal, an issue or a
   freeing. The card isn't tried after a refusal.
-- No credit is reserved once the return has settled, or its item has begun to go back.
+- No credit is left reserved once the return has settled, or its item has begun to go back.
 - Its item is shelved or held at most once, never both, and never if it was found damaged. It's
   shelved only if there was room, and held only if there was none.
 - A full shelf never decides its refund. The coordinator does the same for a held item as for a
