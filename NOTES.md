@@ -1,5 +1,12 @@
 # Notes
 
+## Open questions
+- Should a cancellation stop a refund that's on its way? The ticket undoes "the step that's under
+  way" if the shopper hasn't been refunded, but the coordinator can't know that once it has sent
+  "refund" or "issue". Rules 3, 4, 5 and 9 come first, so it waits for the answer, and a shopper who
+  cancels just before the money moves may still be refunded. After "issue" they always are, even if
+  that message was lost, since the credit node has no question that voids one.
+
 ## Rules that must always hold
 1. A refunded shopper gets exactly the amount, once, in card money and credit together. The gift
    part never goes to the card, and the rest becomes credit only by consent, after three declines.
@@ -15,6 +22,9 @@
 7. The same seed and options give the same run.
 8. A full shelf never decides whether a shopper is refunded.
 9. Credit is reserved before it's issued, is never issued over the limit, and is never taken back.
+10. A return ends cancelled only if its shopper cancelled it, and the shopper then has the item back.
+11. A crash never makes the coordinator forget a cancellation that it has heard.
+12. A run in which nobody cancels prints just what it would without the `cancel_after` column.
 
 ## Other rules
 - A damaged item is refunded in full. It's neither shelved nor held, whatever `shelf_full` says.
@@ -40,6 +50,17 @@
 - A late "reserve" never lowers a reservation, and does nothing after a refusal, an issue or an
   "unreserve". A refusal doesn't free an earlier reservation.
 - A card refund and issued credit have no compensation. Nothing that follows them can fail.
+- A cancellation during inspection, restocking or reserving undoes that step at once, without
+  waiting for its answer, and then the earlier ones. The return ends "undone: cancelled", even if a
+  refusal of credit was on its way, and counts under "returns undone".
+- A cancellation while the card's refund is uncertain is saved, and sends nothing. If that attempt
+  paid, any gift part is issued and the return ends refunded. If it was voided or declined, even for
+  the third time, the return ends "undone: cancelled", with no retry and no offer of credit.
+- A cancellation changes nothing once the coordinator is issuing credit or undoing the return. The
+  trace still says "shopper cancels". Once the return has settled, the shopper doesn't try.
+- A shopper's first try at cancelling comes before the return's messages and timeouts at that tick.
+  One who finds the coordinator down tries every 50 ticks, and the return may go on, or settle,
+  between its restart and the next try. Made-up returns aren't cancelled.
 - A node's action and its saving are one write, and there's no separate bank.
 - A voided attempt doesn't count as a decline, and is retried without limit.
 - An undone return stays undone, even if the shelf or the card recovers.
@@ -59,16 +80,17 @@
 - In a file, names are unique and printable, and an amount is more than 0, in whole cents. One bad
   row refuses the whole file. With a file, `--returns` is ignored.
 - A file has all of `gift`, `takes_credit` and `credit_limit`, with no empty cell, or has none, and
-  then nobody gets credit. Every other column is needed. A heading has to be spelled exactly, and
-  one that isn't known is ignored.
+  then nobody gets credit. It may have `cancel_after`, whose cells are empty or from 1 to
+  4294967295. Every other column is needed. A heading has to be spelled exactly, and one that isn't
+  known is ignored.
 - Two names are the same if they differ only in the spacing around their words, in invisible
   characters, or in how an accent was typed. A name with nothing visible is blank. Case matters, so
   "Lamp" and "lamp" are two returns.
 - A run breaks rule 6 if a return isn't settled 500 ticks after the faults stop, or is open again at
   the end. One that has a gift part or takes credit has 560, for three more round trips.
 - A run breaks rule 4 if a return settles while its refund is uncertain, too, or goes on before the
-  credit node has answered. The audit's "restocked" means shelved or held, and its "refunded" and
-  "paid" cover credit.
+  credit node has answered, except to follow "reserve" with "unreserve" after a cancellation. The
+  audit's "restocked" means shelved or held, and its "refunded" and "paid" cover credit.
 - `--runs` above 1 prints only the totals and any broken rules, each with the seed that repeats it.
   The seed after 4294967295 is 0.
 - A run keeps every message in memory, at about 20 bytes each, and no size is refused. One that's
