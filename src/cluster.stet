@@ -261,6 +261,13 @@ pub fn Cluster.remind(edit self) -> MessageId? {
   @sent.size - 1
 }
 
+// The shopper tells the coordinator directly, so this isn't a message.
+pub fn Cluster.cancel(edit self) -> MessageId? {
+  request = try @saga.cancel()
+  @sent.push(:request(request))
+  @sent.size - 1
+}
+
 pub fn Cluster.deliver(edit self, id: MessageId, outside: Outside) -> Turn {
   require id < @sent.size
 

@@ -146,3 +146,20 @@ test "a delayed \"reserve\" holds no credit after the return is undone" {
   for id in 0..cluster.sent.size { expect cluster.deliver(id, generous).action is none }
   expect cluster.credit == :freed
 }
+
+test "a step that its compensation overtakes does nothing when it arrives" {
+  generous = Outside { ..all_well, credit_limit: 500.00 }
+  (found, sent_back) = (Action.by_inspection(:found(:fit)), Action.by_inspection(:sent_item_back))
+  (trips, actions): (Int, List<Action>) = each(
+    (0, [sent_back]),
+    (1, [found, sent_back]),
+    (2, [found, :by_stock(:restocked), :by_stock(:unstocked), sent_back]),
+  )
+  var cluster = Cluster(45.00, 20.00)
+  var next = cluster.remind()
+  for _ in 0..trips { next = cluster.round_trip(next, generous) }
+  _ = cluster.cancel()
+  cluster.finish(generous)
+  for id in 0..cluster.sent.size { _ = cluster.deliver(id, generous) }
+  expect cluster.saga.stage == :undone and cluster.actions == actions
+}

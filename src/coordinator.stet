@@ -2,6 +2,7 @@
 // it. If the refund definitely fails, the saved compensations undo the earlier steps, latest first.
 // A gift part is reserved as store credit before the card is tried, and issued once that has paid.
 // If the card is dead, a shopper who takes credit has the whole amount reserved and issued.
+// A shopper who cancels has the return undone too, unless a refund that's on its way goes through.
 //
 // Each rule changes the saga and returns the request to send. The saga has to be saved before the
 // request leaves, so a coordinator that restarts in `refunding` knows that the refund may have
@@ -34,10 +35,11 @@ pub type Saga {
   pub readonly gift: Money,         // The part of the amount that goes back as credit.
   pub readonly takes_credit: Bool,  // The shopper accepts credit for a dead card.
   pub readonly stage: Stage = :inspecting,
-  pub readonly compensations: List<Compensation> = [],  // One for each step that's still done.
+  pub readonly compensations: List<Compensation> = [],  // One for each step that may be done.
   pub readonly attempt: Int = 0,                        // The latest attempt at the refund.
   pub readonly declines: Int = 0,
   pub readonly was_credit_refused: Bool = false,
+  pub readonly is_cancelled: Bool = false,  // The shopper cancelled before the ending was decided.
 }
   claim 0 <= @gift <= @amount and @amount > 0
 
@@ -86,8 +88,7 @@ pub fn Saga.handle(edit self, reply: Reply) -> Request? {
       @begin_refund()
     }
     (:reserving, :from_credit(:reserved(amount))) if amount == @credit_due() => {
-      // One "unreserve" frees a reservation, even if it has been raised.
-      if @compensations.last() != :unreserve { @compensations.push(:unreserve) }
+      @owe_unreserve()
       if amount == @amount { @enter(:issuing) } else { @submit_refund() }
     }
     (:reserving, :from_credit(:refused(_))) => {
@@ -104,6 +105,20 @@ pub fn Saga.handle(edit self, reply: Reply) -> Request? {
   }
 }
 
+// The step that's under way is undone without waiting for its answer. That's safe because a node
+// saves a compensation that overtakes its step, and then refuses the step.
+pub fn Saga.cancel(edit self) -> Request? {
+  match @stage {
+    :inspecting => @compensations.push(:send_back)
+    :restocking => @compensations.push(:unstock)
+    :reserving => @owe_unreserve()
+    :refunding | :issuing | :undoing | :refunded | :undone => return none
+  }
+
+  @is_cancelled = true
+  @undo_next()
+}
+
 // The coordinator does just the same for a held item as for a shelved one, at any stage.
 claim every saga: Saga {
   on_hearing(saga, :from_stock(:held)) == on_hearing(saga, :from_stock(:shelved))
@@ -118,6 +133,11 @@ spec fn on_hearing(saga: Saga, reply: Reply) -> (Saga, Request?) {
 // What the saga reserves or issues: the gift part, or the whole amount once the card is given up.
 fn Saga.credit_due(self) -> Money {
   if @declines < max_declines { @gift } else { @amount }
+}
+
+// One "unreserve" frees a reservation, even if it has been raised.
+fn Saga.owe_unreserve(edit self) {
+  if @compensations.last() != :unreserve { @compensations.push(:unreserve) }
 }
 
 fn Saga.enter(edit self, stage: Stage) -> Request? {

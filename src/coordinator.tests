@@ -132,3 +132,35 @@ test "if the whole amount is refused, a gift part is freed first" {
   expect without.handle(:from_credit(:refused(none))) == :to_inspection(:send_back)
   expect with_gift.was_credit_refused and without.was_credit_refused
 }
+
+test "a cancellation during inspection sends the item back straight away" {
+  var saga = Saga(25.00)
+  expect saga.cancel() == :to_inspection(:send_back)
+  expect saga.handle(:from_inspection(:inspected(each(:fit, :damaged)))) is none
+  expect saga.reminder() == :to_inspection(:send_back)
+  expect saga.handle(:from_inspection(:sent_back)) is none
+  expect saga.stage == :undone and saga.is_cancelled
+}
+
+test "a cancellation during restocking starts with \"unstock\"" {
+  var saga = Saga(25.00)
+  _ = saga.handle(:from_inspection(:inspected(:fit)))
+  expect saga.cancel() == :to_stock(:unstock)
+  expect saga.handle(:from_stock(each(:shelved, :held))) is none
+  expect saga.handle(:from_stock(:withdrawn)) == :to_inspection(:send_back)
+}
+
+test "a cancellation during reserving frees the credit once, whatever the answer was" {
+  var saga = each(reserving(20.00), reserving(45.00), with_dead_card(0.00), with_dead_card(20.00))
+  expect saga.cancel() == :to_credit(:unreserve)
+  expect saga.handle(:from_credit(each(:reserved(20.00), :reserved(45.00), :refused(none)))) is none
+  expect saga.handle(:from_credit(:freed)) == :to_inspection(:send_back)
+  expect saga.is_cancelled and not saga.was_credit_refused
+}
+
+test "a cancellation changes nothing once credit is being issued, or the return undone" {
+  var saga = reserving(45.00)
+  _ = saga.handle(:from_credit(each(:reserved(45.00), :refused(none))))
+  before = copy saga
+  expect saga.cancel() is none and saga == before
+}
