@@ -163,3 +163,15 @@ test "a step that its compensation overtakes does nothing when it arrives" {
   for id in 0..cluster.sent.size { _ = cluster.deliver(id, generous) }
   expect cluster.saga.stage == :undone and cluster.actions == actions
 }
+
+test "a shopper who cancels during the refund gets the money or the item, and never both" {
+  has_arrived = each(true, false)
+  var cluster = Cluster(25.00)
+  refund = cluster.reach_refund()
+  expect cluster.cancel() is none
+  if has_arrived { _ = cluster.deliver(refund, all_well) }
+  cluster.finish(all_well)
+  expect cluster.deliver(refund, all_well).action is none
+  expect cluster.actions.has(:by_payment(:paid_out(25.00))) == has_arrived
+  expect cluster.actions.has(:by_inspection(:sent_item_back)) != has_arrived
+}

@@ -112,11 +112,15 @@ pub fn Saga.cancel(edit self) -> Request? {
     :inspecting => @compensations.push(:send_back)
     :restocking => @compensations.push(:unstock)
     :reserving => @owe_unreserve()
-    :refunding | :issuing | :undoing | :refunded | :undone => return none
+    :refunding => {}
+    // Credit that may have been issued can't be taken back, and an undoing keeps its ending.
+    :issuing | :undoing | :refunded | :undone => return none
   }
 
   @is_cancelled = true
-  @undo_next()
+
+  // The card may have been paid, so the undoing waits for the payment node's answer.
+  if @stage == :refunding { none } else { @undo_next() }
 }
 
 // The coordinator does just the same for a held item as for a shelved one, at any stage.
@@ -158,9 +162,10 @@ fn Saga.submit_refund(edit self) -> Request {
 fn Saga.learn(edit self, outcome: payment.Outcome) -> Request? {
   match outcome {
     :paid => @enter(if @gift > 0 { :issuing } else { :refunded })
-    :voided => @submit_refund()
+    :voided => if @is_cancelled { @undo_next() } else { @submit_refund() }
     :declined => {
       @declines += 1
+      if @is_cancelled { return @undo_next() }
       if @declines < max_declines { return @submit_refund() }
       if @takes_credit { @enter(:reserving) } else { @undo_next() }
     }

@@ -164,3 +164,26 @@ test "a cancellation changes nothing once credit is being issued, or the return 
   before = copy saga
   expect saga.cancel() is none and saga == before
 }
+
+test "a cancellation waits for an uncertain refund, and undoes the return if that didn't pay" {
+  var saga = refunding()
+  expect saga.cancel() is none and saga.reminder() == :to_payment(:resolve(1))
+  expect saga.handle(answer(1, each(:voided, :declined))) == :to_stock(:unstock)
+  expect saga.is_cancelled and saga.attempt == 1
+}
+
+test "a shopper whose card was paid as they cancelled still gets the gift part" {
+  var saga = reserving(20.00)
+  _ = saga.handle(:from_credit(:reserved(20.00)))
+  expect saga.cancel() is none
+  expect saga.handle(answer(1, :paid)) == :to_credit(:issue(20.00))
+  expect saga.handle(:from_credit(:issued(20.00))) is none and saga.stage == :refunded
+}
+
+test "a shopper who has cancelled isn't given credit after the third decline" {
+  var saga = Saga(45.00, takes_credit: true)
+  _ = saga.handle(:from_inspection(:inspected(:damaged)))
+  for attempt in 1..=2 { _ = saga.handle(answer(attempt, :declined)) }
+  expect saga.cancel() is none
+  expect saga.handle(answer(3, :declined)) == :to_inspection(:send_back) and saga.is_cancelled
+}
