@@ -44,7 +44,7 @@ pub fn Conduct.observe(edit self, step: Step) {
   match step {
     :delivered(_, some(:by_credit(action))) =>
       @has_reservation = is_reserved_after(action, @has_reservation)
-    :settled(_, _, _) => @settled_with_reservation = @has_reservation
+    :settled(_, _, _, _) => @settled_with_reservation = @has_reservation
     else => {}
   }
 }
@@ -60,7 +60,7 @@ fn Certainty.after(self, step: Step) -> Certainty {
       if request != :to_payment(:resolve(attempt)) => :acted_in_doubt
     (:awaiting(asked), :sent(:request(request), _) | :unsent(:request(request)))
       if request != :to_credit(asked) => :acted_in_doubt
-    (:in_doubt(_) | :awaiting(_), :settled(_, _, _)) => :acted_in_doubt
+    (:in_doubt(_) | :awaiting(_), :settled(_, _, _, _)) => :acted_in_doubt
     (:in_doubt(attempt), :delivered(:reply(:from_payment(status)), _))
       if status.attempt == attempt => :sure
     (:awaiting(asked), :delivered(:reply(:from_credit(status)), _)) if answers(status, asked) =>

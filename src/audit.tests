@@ -91,8 +91,8 @@ fn moves() -> List<Step> {
     :sent(:request(:to_credit(:reserve(25.00))), [5]),
     :unsent(:request(:to_credit(:issue(25.00)))),
     :sent(:request(:to_credit(:unreserve)), []),
-    :settled(:refunded, :shelved, :no_credit),
-    :settled(undone, :withdrawn, :no_credit),
+    :settled(:refunded, :shelved, :no_credit, is_cancelled: false),
+    :settled(undone, :withdrawn, :no_credit, is_cancelled: false),
   ]
 }
 
@@ -188,7 +188,7 @@ test "credit that's reserved as a return settles is caught, and so is any that's
     Step.delivered(to_credit(:unreserve), freed),
     :delivered(to_credit(:issue(20.00)), issued(20.00)),
   )
-  settles = Step.settled(:refunded, :shelved, :no_credit)
+  settles = Step.settled(:refunded, :shelved, :no_credit, is_cancelled: false)
   expect audit_steps([reserves, ends, settles]) == []
   expect audit_steps([refuses, settles]) == []
   expect audit_steps([reserves, refuses, settles]) == [:left_reserved]

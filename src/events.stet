@@ -16,4 +16,4 @@ pub type Step =
   | missed(Message)  // It reached a node that was down.
   | timed_out
   | resumed  // The coordinator found it unsettled after a restart.
-  | settled(Stage, stock.Status, credit.Outcome)
+  | settled(Stage, stock.Status, credit.Outcome, is_cancelled: Bool)

@@ -7,19 +7,25 @@ import ./returns { Return }
 import ./simulation { Plan, Record }
 import ./stock
 
-pub table describe_stage(stage: Stage, stocked: stock.Status, credited: credit.Outcome) -> Text {
-  :inspecting | _     | _                  => "inspecting"
-  :restocking | _     | _                  => "restocking"
-  :reserving  | _     | _                  => "reserving"
-  :refunding  | _     | _                  => "refunding"
-  :issuing    | _     | _                  => "issuing"
-  :undoing    | _     | _                  => "undoing"
-  :refunded   | :held | :as_credit(amount) => "refunded: {amount} as credit, item held"
-  :refunded   | _     | :as_credit(amount) => "refunded: {amount} as credit"
-  :refunded   | :held | _                  => "refunded: item held"
-  :refunded   | _     | _                  => "refunded"
-  :undone     | _     | :credit_refused    => "undone: credit refused"
-  :undone     | _     | _                  => "undone: card declined"
+pub table describe_stage(
+  stage: Stage,
+  stocked: stock.Status,
+  credited: credit.Outcome,
+  is_cancelled: Bool,
+) -> Text {
+  :inspecting | _     | _                  | _    => "inspecting"
+  :restocking | _     | _                  | _    => "restocking"
+  :reserving  | _     | _                  | _    => "reserving"
+  :refunding  | _     | _                  | _    => "refunding"
+  :issuing    | _     | _                  | _    => "issuing"
+  :undoing    | _     | _                  | _    => "undoing"
+  :refunded   | :held | :as_credit(amount) | _    => "refunded: {amount} as credit, item held"
+  :refunded   | _     | :as_credit(amount) | _    => "refunded: {amount} as credit"
+  :refunded   | :held | _                  | _    => "refunded: item held"
+  :refunded   | _     | _                  | _    => "refunded"
+  :undone     | _     | _                  | true => "undone: cancelled"
+  :undone     | _     | :credit_refused    | _    => "undone: credit refused"
+  :undone     | _     | _                  | _    => "undone: card declined"
 }
 
 pub fn endings(items: [Return], records: [Record]) -> Text {
@@ -33,7 +39,7 @@ pub fn endings(items: [Return], records: [Record]) -> Text {
       "{record.actions.count(action => action is :by_payment(_))}",
       if record.settled_at is some(tick) { "{tick}" } else { "never" },
       if record.stage is some(stage) {
-        describe_stage(stage, record.stock, record.credit)
+        describe_stage(stage, record.stock, record.credit, record.is_cancelled)
       } else {
         "not opened"
       },

@@ -29,3 +29,10 @@ test "an ending counts voided and declined attempts too" {
   expect endings([Return { name: "lamp", amount: 25.00 }], [record]).lines()[1]
     == "lamp     25.00  fit          3      600  refunded"
 }
+
+test "a cancelled return is called that only if it was undone" {
+  (stage, ending): (Stage, Str) = each((:undone, "undone: cancelled"), (:refunded, "refunded"))
+  record = Record { stage, is_cancelled: true, settled_at: 600 }
+  expect endings([Return { name: "lamp", amount: 25.00 }], [record]).lines()[1]
+    == "lamp     25.00  fit          0      600  {ending}"
+}

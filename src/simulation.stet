@@ -23,6 +23,7 @@ pub data Record {
   stage: Stage? = none,
   stock: stock.Status = :unseen,
   credit: credit.Outcome = :no_credit,
+  is_cancelled: Bool = false,
   settled_at: Tick? = none,
   actions: List<Action> = [],
 }
@@ -173,7 +174,8 @@ fn Simulation.deliver(edit self, index: Size, id: MessageId) {
     @settled_at[index] = @now
     _ = @timers.swap_remove(index)
     ended = @clusters[index]
-    step = Step.settled(ended.saga.stage, ended.stock, ended.credit_outcome())
+    step =
+      Step.settled(ended.saga.stage, ended.stock, ended.credit_outcome(), ended.saga.is_cancelled)
     @note(index, step)
   }
 
@@ -207,6 +209,7 @@ fn Simulation.record(self, index: Size) -> Record {
     stage: opened.saga.stage,
     stock: opened.stock,
     credit: opened.credit_outcome(),
+    is_cancelled: opened.saga.is_cancelled,
     settled_at: @settled_at.get(index),
     actions: opened.actions,
   }

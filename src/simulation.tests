@@ -149,7 +149,8 @@ fn as_if_shelved(event: Event) -> Event {
     :delivered(message, some(:by_stock(:held_item))) => :delivered(message, :by_stock(:restocked))
     :delivered(message, some(:by_stock(:released_item))) =>
       :delivered(message, :by_stock(:unstocked))
-    :settled(stage, :held, credited) => :settled(stage, :shelved, credited)
+    :settled(stage, :held, credited, is_cancelled) =>
+      :settled(stage, :shelved, credited, is_cancelled)
     else => step
   })
 }
@@ -247,7 +248,7 @@ test "a node that's down neither hears nor speaks, and none crashes once the fau
       :of_return(_, :sent(message, _) | :unsent(message)) => expect not down.has(message.sender())
       :of_return(_, :delivered(message, _)) => expect not down.has(message.recipient())
       :of_return(_, :missed(message)) => expect down.has(message.recipient())
-      :of_return(_, :opened | :timed_out | :resumed | :settled(_, _, _)) =>
+      :of_return(_, :opened | :timed_out | :resumed | :settled(_, _, _, _)) =>
         expect not down.has(:coordinator)
       :faults_stopped => {}
     }
@@ -265,7 +266,7 @@ test "the coordinator times out 50 ticks after its latest request, unless it set
     match event {
       :of_return(index, :sent(:request(_), _)) => timers[index] = tick + 50
       :of_return(index, :timed_out) => expect timers.swap_remove(index) == tick
-      :of_return(index, :settled(_, _, _)) => _ = timers.swap_remove(index)
+      :of_return(index, :settled(_, _, _, _)) => _ = timers.swap_remove(index)
       :crashed(:coordinator) => timers.clear()
       else => {}
     }
@@ -359,7 +360,7 @@ fn happenings(seen: [(Tick, Event)], index: Size, item: Return) -> List<(Tick, H
         found.push((tick, :arrival(id, item.outside(done))))
         if action is some(new) { done.push(new) }
       }
-      :missed(_) | :settled(_, _, _) => {}
+      :missed(_) | :settled(_, _, _, _) => {}
     }
   }
 

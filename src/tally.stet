@@ -74,11 +74,11 @@ fn Tally.observe_step(edit self, index: Size, step: Step) {
       @counts.increment(:refused)
       if @progress[index] == :undone { @counts.increment(:refused_undone) }
     }
-    :settled(:refunded, stocked, _) => {
+    :settled(:refunded, stocked, _, _) => {
       @counts.increment(:refunded)
       if stocked == :held { @counts.increment(:held) }
     }
-    :settled(_, _, _) => {
+    :settled(_, _, _, _) => {
       @progress[index] = :undone
       @counts.increment(:undone)
     }
