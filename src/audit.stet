@@ -3,6 +3,7 @@
 import ./cluster { Action }
 import ./credit
 import ./events { Step }
+import ./messages { Message }
 import ./network { Tick }
 import ./returns { Return }
 import ./simulation { Record }
@@ -14,28 +15,33 @@ pub const grace: Tick = 500
 // One that may use credit has longer, for three more round trips.
 pub const grace_with_credit: Tick = 560
 
-pub table Violation | description: Str {
-  refunded_twice    | "was refunded twice"
-  wrong_amount      | "was refunded the wrong amount"
-  restocked_twice   | "was restocked twice"
-  restocked_damaged | "was restocked though damaged"
-  paid_and_undone   | "was both paid and undone"
-  over_limit        | "was issued credit over the limit"
-  left_reserved     | "was settled with credit still reserved"
-  acted_in_doubt    | "was retried, reversed or settled while its refund was uncertain"
-  half_done         | "was settled half done"
-  unsettled         | "didn't settle in time"
+pub table Violation   | description: Str {
+  refunded_twice      | "was refunded twice"
+  wrong_amount        | "was refunded the wrong amount"
+  restocked_twice     | "was restocked twice"
+  restocked_damaged   | "was restocked though damaged"
+  paid_and_undone     | "was both paid and undone"
+  over_limit          | "was issued credit over the limit"
+  left_reserved       | "was settled with credit still reserved"
+  acted_in_doubt      | "was retried, reversed or settled while its refund was uncertain"
+  cancelled_unasked   | "ended cancelled though its shopper didn't cancel"
+  forgot_cancellation | "went on after its shopper cancelled"
+  half_done           | "was settled half done"
+  unsettled           | "didn't settle in time"
 }
 
 // How the coordinator has treated one return's refund. An ending can't show that, since a blind
 // retry often ends well, so this follows the messages that leave and reach the coordinator.
 pub type Conduct {
   certainty: Certainty = :sure,
+  cancellation: Cancellation = :unheard,
   has_reservation: Bool = false,
   settled_with_reservation: Bool = false,  // A later message may free it or issue it.
 }
 
 type Certainty = sure | in_doubt(attempt: Int) | awaiting(credit.Request) | acted_in_doubt
+
+type Cancellation = unheard | heard | forgotten
 
 pub fn Conduct.new() -> Conduct { Conduct {} }
 
@@ -44,9 +50,21 @@ pub fn Conduct.observe(edit self, step: Step) {
   match step {
     :delivered(_, some(:by_credit(action))) =>
       @has_reservation = is_reserved_after(action, @has_reservation)
+    :cancelled => @cancellation = :heard
+    :sent(message, _) | :unsent(message) if @cancellation == :heard and starts_step(message) =>
+      @cancellation = :forgotten
     :settled(_, _, _, _) => @settled_with_reservation = @has_reservation
     else => {}
   }
+}
+
+// "Issue" isn't one of these, since it finishes a refund that it's too late to cancel.
+fn starts_step(message: Message) -> Bool {
+  :request(request) = message else return false
+  request is :to_inspection(:inspect)
+    | :to_stock(:restock)
+    | :to_credit(:reserve(_))
+    | :to_payment(:refund(_, _))
 }
 
 fn Certainty.after(self, step: Step) -> Certainty {
@@ -60,6 +78,8 @@ fn Certainty.after(self, step: Step) -> Certainty {
       if request != :to_payment(:resolve(attempt)) => :acted_in_doubt
     (:awaiting(asked), :sent(:request(request), _) | :unsent(:request(request)))
       if request != :to_credit(asked) => :acted_in_doubt
+    // A reservation isn't a refund, so a cancellation frees it without waiting for the answer.
+    (:awaiting(:reserve(_)), :cancelled) => :awaiting(:unreserve)
     (:in_doubt(_) | :awaiting(_), :settled(_, _, _, _)) => :acted_in_doubt
     (:in_doubt(attempt), :delivered(:reply(:from_payment(status)), _))
       if status.attempt == attempt => :sure
@@ -111,6 +131,8 @@ pub fn violations(
     :left_reserved => conduct.settled_with_reservation
       or (conduct.has_reservation and record.settled_at is not none)
     :acted_in_doubt => conduct.certainty == :acted_in_doubt
+    :cancelled_unasked => record.is_cancelled and conduct.cancellation == :unheard
+    :forgot_cancellation => conduct.cancellation == :forgotten
     :half_done => match record.stage {
       some(:refunded) => not is_paid_up or (item.condition == :fit and times.taken_in() == 0)
       some(:undone) =>

@@ -208,3 +208,40 @@ test "the coordinator may only repeat a credit request until it's answered" {
   expect audit_steps([asks, :timed_out, asks, heard(answer), move]) == []
   expect audit_steps([asks, heard(old_answer), move, heard(answer)]) == [:acted_in_doubt]
 }
+
+test "a return may end cancelled only if its shopper cancelled, and has the item back" {
+  record = Record { stage: undone, is_cancelled: true, settled_at: 100, actions: [sent_back] }
+  var conduct = Conduct()
+  expect violations(lamp, record, conduct, 1_000) == [:cancelled_unasked]
+  conduct.observe(:cancelled)
+  expect violations(lamp, record, conduct, 1_000) == []
+  expect violations(lamp, Record { ..record, actions: [] }, conduct, 1_000) == [:half_done]
+}
+
+test "starting a step after a cancellation is caught" {
+  request = each(
+    Message.request(:to_inspection(:inspect)),
+    :request(:to_stock(:restock)),
+    to_credit(:reserve(20.00)),
+    refund(2),
+  )
+  starts = each(Step.sent(request, []), :unsent(request))
+  expect audit_steps([starts, :cancelled]) == []
+  expect audit_steps([:cancelled, :resumed, starts]) == [:forgot_cancellation]
+}
+
+test "a cancellation doesn't excuse going on while money may have moved" {
+  uncertain = Step.sent(each(refund(2), to_credit(:issue(20.00))), [])
+  expect audit_steps([uncertain, :cancelled, each(moves())]).has(:acted_in_doubt)
+}
+
+test "only a cancellation lets \"unreserve\" follow an unanswered \"reserve\", and nothing else may" {
+  reserves = Step.sent(to_credit(:reserve(20.00)), [5])
+  frees = Step.sent(to_credit(:unreserve), [5])
+  unstocks = Step.sent(:request(:to_stock(:unstock)), [5])
+  expect audit_steps([reserves, :cancelled, frees, heard(:freed), unstocks]) == []
+  expect audit_steps([reserves, frees]) == [:acted_in_doubt]
+  expect audit_steps([reserves, :cancelled, unstocks]) == [:acted_in_doubt]
+  expect audit_steps([reserves, :cancelled, frees, heard(:reserved(20.00)), unstocks])
+    == [:acted_in_doubt]
+}

@@ -15,5 +15,6 @@ pub type Step =
   | unsent(Message)  // Its sender saved any work, and crashed before this could leave.
   | missed(Message)  // It reached a node that was down.
   | timed_out
-  | resumed  // The coordinator found it unsettled after a restart.
+  | resumed    // The coordinator found it unsettled after a restart.
+  | cancelled  // The coordinator heard the shopper cancel, in time or not.
   | settled(Stage, stock.Status, credit.Outcome, is_cancelled: Bool)

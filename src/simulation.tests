@@ -248,7 +248,7 @@ test "a node that's down neither hears nor speaks, and none crashes once the fau
       :of_return(_, :sent(message, _) | :unsent(message)) => expect not down.has(message.sender())
       :of_return(_, :delivered(message, _)) => expect not down.has(message.recipient())
       :of_return(_, :missed(message)) => expect down.has(message.recipient())
-      :of_return(_, :opened | :timed_out | :resumed | :settled(_, _, _, _)) =>
+      :of_return(_, :opened | :timed_out | :resumed | :cancelled | :settled(_, _, _, _)) =>
         expect not down.has(:coordinator)
       :faults_stopped => {}
     }
@@ -346,6 +346,7 @@ fn happenings(seen: [(Tick, Event)], index: Size, item: Return) -> List<(Tick, H
     if subject != index { continue }
     match step {
       :opened | :timed_out | :resumed => found.push((tick, :timeout))
+      :cancelled => found.push((tick, :cancellation))
       :sent(message, travel_times) => {
         for time in travel_times {
           on_the_way.push((Due { at: tick + time, index, message }, next_id))
@@ -372,6 +373,7 @@ fn replay(item: Return, past: [(Tick, Happening)]) -> Cluster {
   for (_, happening) in past {
     match happening {
       :timeout => _ = alone.remind()
+      :cancellation => _ = alone.cancel()
       :arrival(id, outside) => _ = alone.deliver(id, outside)
     }
   }

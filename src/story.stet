@@ -31,6 +31,7 @@ fn describe_step(tick: Tick, step: Step) -> Text {
     :missed(message) => "{message.recipient().name} is down, and misses {quote(message)}"
     :timed_out => "coordinator times out"
     :resumed => "coordinator resumes the return"
+    :cancelled => "shopper cancels"
     :settled(stage, stocked, credited, is_cancelled) =>
       "SETTLED, {report.describe_stage(stage, stocked, credited, is_cancelled)}"
   }

@@ -82,11 +82,11 @@ fn Tally.observe_step(edit self, index: Size, step: Step) {
       @progress[index] = :undone
       @counts.increment(:undone)
     }
-    :delivered(_, _) | :missed(_) | :timed_out | :resumed => {}
+    :delivered(_, _) | :missed(_) | :timed_out | :resumed | :cancelled => {}
   }
 
-  // The coordinator only sends after an answer if that changed its saga.
-  @has_just_saved = step is :opened | :delivered(_, some(_)) | :delivered(:reply(_), _)
+  // The coordinator only sends after an answer or a cancellation if that changed its saga.
+  @has_just_saved = step is :opened | :cancelled | :delivered(_, some(_)) | :delivered(:reply(_), _)
 }
 
 pub fn Tally.summary(self) -> Text {

@@ -12,7 +12,7 @@ pub fn Cluster.recovery_time(self) -> Tick {
   if @saga.gift > 0 or @saga.takes_credit { 250 } else { 190 }
 }
 
-pub type Happening = arrival(MessageId, Outside) | timeout
+pub type Happening = arrival(MessageId, Outside) | timeout | cancellation
 
 // What a healthy system owes: the coordinator's next timeout, and the latest tick at which each
 // message that has been sent since the recovery began may first arrive.
@@ -23,8 +23,9 @@ fn Deadlines.any_before(self, now: Tick) -> Bool {
 }
 
 // Plays `schedule`, and returns whether it could be all that happens up to `recovery_time`. It may
-// deliver any message that was ever sent, at any tick and any number of times. But it can't miss a
-// deadline, or time the coordinator out early. The timer starts with `timer` ticks left.
+// deliver any message that was ever sent, or cancel, at any tick and any number of times. But it
+// can't miss a deadline, or time the coordinator out early. The timer starts with `timer` ticks
+// left.
 pub fn Cluster.recover(edit self, timer: Tick, schedule: [(Tick, Happening)]) -> Bool {
   require timer <= coordinator.timeout
   claim if result { @saga.stage is :refunded | :undone }
@@ -38,6 +39,7 @@ pub fn Cluster.recover(edit self, timer: Tick, schedule: [(Tick, Happening)]) ->
     spec before = @saga
     sent = match happening {
       :timeout if deadlines.timer == now => @time_out()
+      :cancellation => @cancel()
       :arrival(id, outside) if id < @sent.size => {
         _ = deadlines.arrivals.swap_remove(id)
         @arrive(id, outside)
