@@ -82,7 +82,7 @@
 - A file has all of `gift`, `takes_credit` and `credit_limit`, with no empty cell, or has none, and
   then nobody gets credit. It may have `cancel_after`, whose cells are empty or from 1 to
   4294967295. Every other column is needed. A heading has to be spelled exactly, and one that isn't
-  known is ignored.
+  known is ignored. A whole number may also be written as " 5", "+5" or "5.0".
 - Two names are the same if they differ only in the spacing around their words, in invisible
   characters, or in how an accent was typed. A name with nothing visible is blank. Case matters, so
   "Lamp" and "lamp" are two returns.

@@ -117,6 +117,7 @@ test "the example file's returns end the same way under any seed" with scenarios
 
 const plain_header = "name,amount,condition,shelf_full,declines"
 const credit_header = "{plain_header},gift,takes_credit,credit_limit"
+const cancel_header = "{plain_header},cancel_after"
 
 // Runs the command on a file of these rows, and returns what it printed.
 fn output_for(rows: [Str], arguments: Str, header: Str = plain_header) -> Text {
@@ -257,6 +258,21 @@ test "a file with only some of the columns about credit is refused, rows or not"
   )
   rows: Text = each("lamp,25.00,fit,false,0,{cells}\n", "")
   expect_refusal("{plain_header},{columns}\n{rows}", missing)
+}
+
+test "a bad cancel_after refuses the file, and names its column" with scenarios {
+  cell = each("0", "-1", "4294967296", "99999999999999999999", "1.5", "1e3", "soon", " ")
+  expect_refusal("{cancel_header}\n{lamp},{cell}\n", "cancel_after")
+}
+
+test "a shopper who doesn't cancel, or would after it's settled, changes nothing" with scenarios {
+  arguments = "--trace --seed {each(1..=3)}"
+  cell = each("", "3000", "4294967295")
+  rows = mixed_rows.map(row => "{row},{cell}")
+  with_tool(() => {
+    expect output_for(rows.map(row => row[..]), arguments, cancel_header)
+      == output_for(mixed_rows, arguments)
+  })
 }
 
 // The real simulation, except that seed 3 restocks its first return again, seed 5 never settles its

@@ -10,6 +10,7 @@ import ./payment { Money }
 pub type Name = Text where is_name(it), "has to be printable, and can't be blank"
 pub type Price = Money where it > 0, "has to be more than 0"
 pub type Credit = Money where it >= 0, "can't be less than 0"
+pub type Wait = Int where 1 <= it <= 4_294_967_295, "has to be from 1 to 4294967295, or empty"
 
 pub data Return {
   name: Name,
@@ -20,6 +21,7 @@ pub data Return {
   gift: Credit = 0,            // The part of the amount that was paid by gift card.
   takes_credit: Bool = false,  // The shopper accepts credit for a dead card.
   credit_limit: Credit = 0,    // The most credit that the shopper's account can take.
+  cancel_after: Wait? = none,  // The shopper cancels this many ticks after the return is opened.
 } where gift <= amount, "gift can't be more than amount"
 
 Return is csv.Csv
@@ -45,8 +47,9 @@ fn as_seen(name: Str) -> Text {
 // with one name would be refunded as two returns.
 pub fn parse(text: Str) -> List<Return> {
   has_credit = csv.named_reader(text, ',').names.any(name => credit_columns.has(name))
-  options = csv.RecordOptions { allow_missing: if has_credit { [] } else { credit_columns } }
-  items = csv.decode<Return>(text, ',', options)
+  var allow_missing: List<Str> = ["cancel_after"]
+  if not has_credit { allow_missing.extend(credit_columns) }
+  items = csv.decode<Return>(text, ',', csv.RecordOptions { allow_missing })
   var names = Set<Text>()
   for item in items {
     name = as_seen(item.name)

@@ -96,3 +96,22 @@ test "the columns about credit are read in any order, up to the ends of their ra
   expect parse("{header}\n{cells},lamp,25,fit,false,0\n")
     == [Return { name: "lamp", amount: 25.00, gift, takes_credit, credit_limit }]
 }
+
+test "cancel_after is read with or without the columns about credit, up to the ends of its range" {
+  (cell, cancel_after): (Str, Wait?) = each(("", none), ("1", 1), ("4294967295", 4_294_967_295))
+  (columns, cells) = each(("", ""), (",gift,takes_credit,credit_limit", ",0,false,0"))
+  header = "name,amount,condition,shelf_full,declines,cancel_after{columns}"
+  expect parse("{header}\nlamp,25,fit,false,0,{cell}{cells}\n")
+    == [Return { name: "lamp", amount: 25.00, cancel_after }]
+}
+
+test "cancel_after takes a whole number as declines does" {
+  cell = each(" 5", "+5", "05", "5.0")
+  header = "name,amount,condition,shelf_full,declines,cancel_after"
+  expect parse("{header}\nlamp,25,fit,false,{cell},{cell}\n")
+    == [Return { name: "lamp", amount: 25.00, declines: 5, cancel_after: 5 }]
+}
+
+test "made-up returns aren't cancelled" (seed: Int) {
+  expect generate(seed, 20).all(item => item.cancel_after is none)
+}

@@ -30,6 +30,7 @@ pub data Record {
 
 type Task =
   | open(index: Size)
+  | cancel(index: Size)
   | deliver(index: Size, MessageId)
   | check_timer(index: Size)
   | crash(Node)
@@ -103,6 +104,7 @@ fn Simulation.schedule(edit self, at: Tick, task: Task) {
 fn Simulation.perform(edit self, task: Task) {
   match task {
     :open(index) => @open(index)
+    :cancel(index) => @cancel(index)
     :deliver(index, id) => @deliver(index, id)
     :check_timer(index) => if @timers.get(index) == @now {
       @note(index, :timed_out)
@@ -153,7 +155,21 @@ fn Simulation.open(edit self, index: Size) {
   @clusters[index] = Cluster(item.amount, item.gift, item.takes_credit)
   @to_resume.push(index)
   @note(index, :opened)
+
+  // This is planned first, to come before the return's messages and timeouts at the same tick.
+  if item.cancel_after is some(wait) { @schedule(@now + wait, :cancel(index)) }
   @remind(index)
+}
+
+fn Simulation.cancel(edit self, index: Size) {
+  if @clusters[index].saga.is_settled() { return }
+  if @is_down(:coordinator) {
+    @schedule(@now + timeout, :cancel(index))  // The shopper waits, and tries again.
+    return
+  }
+
+  @note(index, :cancelled)
+  if @clusters[index].cancel() is some(id) { @send(index, id) }
 }
 
 fn Simulation.remind(edit self, index: Size) {
