@@ -1,6 +1,7 @@
+import ./audit { Conduct }
 import ./cluster { Happening }
 import ./messages { Message }
-import ./returns { Credit }
+import ./returns { Credit, Wait }
 import ./tally { Count, Tally }
 
 const stormy = Plan {
@@ -14,6 +15,12 @@ fn history(plan: Plan, items: [Return]) -> List<(Tick, Event)> {
   var seen = List<(Tick, Event)>()
   _ = run(plan, items, (tick, event) => seen.push((tick, event)))
   seen
+}
+
+// Made-up returns whose shoppers all cancel, each within `latest` ticks.
+fn cancelling(seed: Int, count: Size, latest: Wait) -> List<Return> {
+  var rng = random.stream(seed, 3)
+  returns.generate(seed, count).map(item => Return { ..item, cancel_after: rng.between(1, latest) })
 }
 
 // How a clerk would pay a return's money back, and whether that would work.
@@ -315,8 +322,9 @@ test "no message is lost, repeated or delayed once the faults stop" (seed: Int, 
 test "nothing is retried or reversed until the payment node has said how the refund ended" (
   seed: Int,
 ) {
+  items = returns.generate(seed, 12) + cancelling(seed, 6, 1_000)
   var uncertain = Map<Size, Int>()
-  for (_, event) in history(Plan { ..stormy, seed }, returns.generate(seed, 12)) {
+  for (_, event) in history(Plan { ..stormy, seed }, items) {
     :of_return(index, step) = event else continue
     match step {
       :sent(:request(request), _) | :unsent(:request(request)) => {
@@ -383,7 +391,7 @@ fn replay(item: Return, past: [(Tick, Happening)]) -> Cluster {
 
 // Replays each return alone on a new Cluster, and hands it to `recover` once all is calm.
 fn expect_proved_recovery(plan: Plan) {
-  items = returns.generate(plan.seed, 4)
+  items = returns.generate(plan.seed, 4) + cancelling(plan.seed, 3, 300)
   var seen = List<(Tick, Event)>()
   records = run(plan, items, (tick, event) => seen.push((tick, event)))
   last_fault = seen.find_last_where(((_, event)) => event is :faults_stopped | :restarted(_))
@@ -430,7 +438,7 @@ test "a crash is counted as between saving and sending just if its node had save
   seed: Int,
   faults: Faults,
 ) {
-  items = returns.generate(seed, 4)
+  items = returns.generate(seed, 4) + cancelling(seed, 2, 300)
   seen = history(Plan { seed, faults, crashes: 40, faults_stop: 2_000 }, items)
   var totals = Tally(), expected = 0
   for at, (_, event) in seen {
@@ -489,4 +497,115 @@ test "the totals about refunds count just the hard cases that the payment node m
 ) {
   expect_true_refund_totals(Plan { ..stormy, seed, faults })
   expect_true_refund_totals(Plan { ..stormy, seed })
+}
+
+// Checks each ending against how its return stood when the shopper cancelled. Returns the stages
+// that a cancellation met, each with the stage that the return ended in.
+fn expect_cancellations_kept(plan: Plan, items: [Return]) -> Set<(Stage, Stage)> {
+  var seen = List<(Tick, Event)>(), conducts = List.filled(items.size, Conduct())
+  records = run(plan, items, (tick, event) => {
+    seen.push((tick, event))
+    if event is :of_return(index, step) { conducts[index].observe(step) }
+  })
+
+  var met = Set<(Stage, Stage)>()
+  for index, item in items {
+    record = records[index]
+    ending = record.stage else panic("every return is opened")
+    expect audit.violations(item, record, conducts[index], plan.faults_stop) == []
+
+    past = happenings(seen, index, item)
+    heard_at = past.find_where(((_, happening)) => happening == :cancellation) else past.size
+    before = replay(item, past[..heard_at]).saga
+    met.add((before.stage, ending))
+    match before.stage {
+      :inspecting | :restocking | :reserving => expect ending == :undone and record.is_cancelled
+      :refunding => {
+        attempts = record.actions.filter(action => action is :by_payment(_))
+        expect attempts.size == before.attempt and record.is_cancelled
+        expect (ending == :refunded) == (attempts.last() is some(:by_payment(:paid_out(_))))
+      }
+      :issuing | :undoing | :refunded | :undone => {
+        done = record.actions.filter(action => action != :by_payment(:voided_attempt))
+        expect (ending, done) == by_hand(item) and not record.is_cancelled
+      }
+    }
+  }
+
+  met
+}
+
+test "whatever the faults, a cancellation undoes its return unless it's too late" (
+  seed: Int,
+  faults: Faults,
+  crashes: u8,
+  faults_stop: ShortTime,
+) {
+  items = cancelling(seed, 3, 100) + cancelling(seed, 3, 1_000)
+  _ = expect_cancellations_kept(Plan { seed, faults, crashes, faults_stop }, items)
+}
+
+test "cancellations meet every stage, in a calm and in a storm" {
+  (plan, latest): (Plan, Wait) = each((Plan { seed: 1, faults_stop: 0 }, 100), (stormy, 1_500))
+  expect expect_cancellations_kept(plan, cancelling(1, 200, latest)) == Set<(Stage, Stage)>.of([
+    (:inspecting, :undone),
+    (:restocking, :undone),
+    (:reserving, :undone),
+    (:refunding, :undone),
+    (:refunding, :refunded),
+    (:issuing, :refunded),
+    (:undoing, :undone),
+    (:refunded, :refunded),
+    (:undone, :undone),
+  ])
+}
+
+// Follows one shopper, who tries at `next_try` and every 50 ticks after it.
+fn expect_tries_on_time(seen: [(Tick, Event)], index: Size, wait: Wait) {
+  var next_try: Tick? = none, is_first_try = true, is_down = false
+  for (tick, event) in seen {
+    // A try leaves no event if the coordinator is down. One at the tick of a restart may fall on
+    // either side of it, so it counts as missed unless the shopper is heard at that tick.
+    while is_down
+        and next_try is some(at)
+        and at <= tick
+        and not seen.has((at, :of_return(index, :cancelled))) {
+      next_try = at + 50
+      is_first_try = false
+    }
+
+    if next_try is some(at) { expect tick <= at }
+    match event {
+      :crashed(:coordinator) => is_down = true
+      :restarted(:coordinator) => is_down = false
+      :of_return(subject, step) if subject == index => match step {
+        :opened => next_try = tick + wait
+        :cancelled => {
+          expect next_try == tick and not is_down
+          next_try = none
+        }
+        :settled(_, _, _, _) => next_try = none
+        else => expect not (is_first_try and next_try == tick)
+      }
+      else => {}
+    }
+  }
+}
+
+test "a shopper is heard once, at the first try that finds the coordinator up and the return open" (
+  seed: Int,
+) {
+  items = cancelling(seed, 4, 60) + cancelling(seed, 2, 300)
+  seen = history(Plan { ..stormy, seed, faults_stop: 300 }, items)
+  for index, item in items {
+    expect_tries_on_time(seen, index, item.cancel_after else panic("they all cancel"))
+  }
+}
+
+test "a cancellation comes before a timeout at the same tick, and starts the timer again" {
+  lamp = Return { name: "lamp", amount: 25.00, cancel_after: 50 }
+  seen = history(Plan { seed: 1, faults: Faults { loss: 100 }, faults_stop: 1_000 }, [lamp])
+  past = happenings(seen, 0, lamp)
+  opened_at = past[0].0
+  expect past[1..3] == [(opened_at + 50, :cancellation), (opened_at + 100, :timeout)]
 }

@@ -2,6 +2,7 @@
 // met the hard cases, so those are counted too.
 import unicode
 import ./events { Event, Step }
+import ./messages { Node }
 import ./network
 
 pub table Count  | label: Str {
@@ -29,6 +30,7 @@ type Cents = i128
 pub type Tally {
   counts: Map<Count, Int>,
   progress: Map<Size, Progress>,
+  compensated: Set<(Size, Node)> = Set(),  // Each return's nodes that have had their compensation.
   card_cents: Cents = 0,
   credit_cents: Cents = 0,
   has_just_saved: Bool = false,  // In the latest step, which is the one that any sending follows.
@@ -48,7 +50,10 @@ pub fn Tally.observe(edit self, event: Event) {
 
 fn Tally.observe_step(edit self, index: Size, step: Step) {
   match step {
-    :opened => @progress[index] = :open
+    :opened => {
+      @progress[index] = :open
+      for node in [Node.stock, :credit] { @compensated.swap_remove((index, node)) }
+    }
     :sent(_, travel_times) => {
       @counts.increment(:sent)
       if travel_times.is_empty() { @counts.increment(:lost) }
@@ -87,6 +92,12 @@ fn Tally.observe_step(edit self, index: Size, step: Step) {
 
   // The coordinator only sends after an answer or a cancellation if that changed its saga.
   @has_just_saved = step is :opened | :cancelled | :delivered(_, some(_)) | :delivered(:reply(_), _)
+
+  // A node saves the first of these even if it overtook its step, and so has nothing to undo.
+  if step is :delivered(message, _)
+      and message is :request(:to_stock(:unstock) | :to_credit(:unreserve)) {
+    @has_just_saved = @compensated.add((index, message.recipient()))
+  }
 }
 
 pub fn Tally.summary(self) -> Text {

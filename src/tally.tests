@@ -62,5 +62,21 @@ test "a crash before a reminder isn't one between saving and sending" {
   expect tally.of(:unsent) == 0
 }
 
+test "a crash after saving an early compensation is counted in each run, but not after a repeat" {
+  (request, reply): (Message, Message) = each(
+    (:request(:to_stock(:unstock)), :reply(:from_stock(:withdrawn))),
+    (:request(:to_credit(:unreserve)), :reply(:from_credit(:freed))),
+  )
+  (arrives, crashes) = (Step.delivered(request, none), Step.unsent(reply))
+  var tally = Tally()
+  for run in 1..=2 {
+    for step in [Step.opened, arrives, crashes, arrives, crashes] {
+      tally.observe(:of_return(0, step))
+    }
+
+    expect tally.of(:unsent) == run
+  }
+}
+
 expect money_text(0) == "0.00" and money_text(5) == "0.05" and money_text(999_99) == "999.99"
 expect money_text(1_234_50) == "1,234.50"

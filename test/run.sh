@@ -21,6 +21,19 @@ passes --runs 500 --crashes 1000
 # Many returns at once.
 passes --returns 50000
 
+# Shoppers who cancel, with every kind of return and at every stage.
+awk 'BEGIN {
+  print "name,amount,condition,shelf_full,declines,gift,takes_credit,credit_limit,cancel_after"
+  for (n = 1; n <= 1500; n++)
+    printf "r%d,40,%s,%s,%d,%d,%s,%d,%d\n", n, n % 7 ? "fit" : "damaged", n % 11 ? "false" : "true",
+      n % 4, n % 3 * 20, n % 13 < 7 ? "true" : "false", n % 5 * 20, n
+}' > cancels.csv
+passes cancels.csv
+grep -q 'undone: cancelled' out
+passes cancels.csv --runs 30
+passes cancels.csv --runs 10 --crashes 200
+passes cancels.csv --runs 10 --loss 0 --repeat 100 --delay 100
+
 # Output that's lost isn't a success.
 if [ -w /dev/full ]; then
   code=0
