@@ -2,9 +2,9 @@
 // and all that has been done to the item and the money. Each node's rules see only its own record.
 //
 // The caller plays the network. It may deliver any sent message at any time, as often as it likes
-// or never, and may time the coordinator out at any time. That covers crashes too: one before a
-// node saves is a message that's never delivered, one after it saves is an answer that's never
-// delivered, and a restart is a timeout.
+// or never, and may time the coordinator out or cancel at any time. That covers crashes too: one
+// before a node saves is a message that's never delivered, one after it saves is an answer that's
+// never delivered, and a restart is a timeout.
 import ./coordinator { Saga }
 import ./credit
 import ./inspection
@@ -90,14 +90,19 @@ pub type Cluster {
   // The stock node's record, which an ending's words come from, says where the item really is.
   claim (@stock == :held) == (in_back_room(@actions) == 1)
 
-  // The card and the credit limit alone decide the ending, whatever the shelf answered.
-  claim if @saga.stage is :undoing | :undone {
+  // Only the card, the credit limit and the shopper decide the ending, whatever the shelf answered.
+  claim if @saga.stage is :undoing | :undone and not @saga.is_cancelled {
     refusals(@actions) == 1 or (declines(@actions) == 3 and not @saga.takes_credit)
   }
 
   claim if @saga.stage == :refunded {
     refusals(@actions) == 0
       and (declines(@actions) < 3 or (declines(@actions) == 3 and @saga.takes_credit))
+  }
+
+  // A cancelled return is being undone, unless its card has been paid or may have been.
+  claim if @saga.is_cancelled {
+    @saga.stage is :refunding | :undoing | :undone or payouts(@actions) == 1
   }
 
   // Once any undoing has begun, nothing has been paid or issued. This holds at every later moment
@@ -230,6 +235,7 @@ spec fn is_true_to(action: Action, outside: Outside) -> Bool {
 pub fn Cluster.new(amount: Money, gift: Money = 0, takes_credit: Bool = false) -> Cluster {
   claim result.saga.amount == amount and result.actions.is_empty()
   claim result.saga.gift == gift and result.saga.takes_credit == takes_credit
+  claim not result.saga.is_cancelled
 
   Cluster { saga: Saga(amount, gift, takes_credit) }
 }
@@ -238,7 +244,9 @@ pub fn Cluster.new(amount: Money, gift: Money = 0, takes_credit: Bool = false) -
 pub fn Cluster.credit_outcome(self) -> credit.Outcome {
   claim (if result is :as_credit(amount) { amount.units } else { 0 }) == cents_as_credit(@actions)
   claim (result is :as_credit(_)) == (issues(@actions) == 1)
-  claim if @saga.stage == :undone { (result == :credit_refused) == (refusals(@actions) == 1) }
+  claim if @saga.stage == :undone and not @saga.is_cancelled {
+    (result == :credit_refused) == (refusals(@actions) == 1)
+  }
 
   if @credit is :issued(amount) { return :as_credit(amount) }
   if @saga.was_credit_refused { :credit_refused } else { :no_credit }
@@ -263,6 +271,29 @@ pub fn Cluster.remind(edit self) -> MessageId? {
 
 // The shopper tells the coordinator directly, so this isn't a message.
 pub fn Cluster.cancel(edit self) -> MessageId? {
+  // It's saved, unless credit may have been issued or the return is already being undone or
+  // settled.
+  claim if old @saga.stage is :issuing | :undoing | :refunded | :undone {
+    self == old self and result is none
+  } else {
+    @saga.is_cancelled
+  }
+
+  // The undoing begins at once, except that an uncertain refund has to be answered first.
+  claim if old @saga.stage is :inspecting | :restocking | :reserving {
+    @saga.stage == :undoing and result == old @sent.size and @sent.size == old @sent.size + 1
+  }
+
+  claim if old @saga.stage == :refunding {
+    @saga.stage == :refunding and @sent == old @sent and result is none
+  }
+
+  // No other node does anything, and nothing that was sent or agreed is forgotten.
+  claim self == Cluster { ..old self, saga: @saga, sent: @sent }
+  claim @sent.size >= old @sent.size and @sent[..old @sent.size] == old @sent
+  claim @saga.amount == old @saga.amount and @saga.attempt == old @saga.attempt
+  claim @saga.gift == old @saga.gift and @saga.takes_credit == old @saga.takes_credit
+
   request = try @saga.cancel()
   @sent.push(:request(request))
   @sent.size - 1
@@ -276,6 +307,10 @@ pub fn Cluster.deliver(edit self, id: MessageId, outside: Outside) -> Turn {
   claim @sent.size >= old @sent.size and @sent[..old @sent.size] == old @sent
   claim @saga.amount == old @saga.amount
   claim @saga.gift == old @saga.gift and @saga.takes_credit == old @saga.takes_credit
+
+  // No message makes or erases a cancellation, and the card gets no new attempt after one.
+  claim @saga.is_cancelled == old @saga.is_cancelled
+  claim if @saga.is_cancelled { @saga.attempt == old @saga.attempt }
 
   // A finding, a shelving, a hold, a decline, a reservation or a refusal is what the world really
   // answered.

@@ -4,7 +4,8 @@
 //
 // Those can't undo progress: none adds to the round trips that are left, and one that moves the
 // saga on takes a round trip away. Only a timeout adds one, by voiding an attempt, and after the
-// first every answer comes before the timer runs out.
+// first every answer comes before the timer runs out. A cancellation may cut a round trip short,
+// but it then takes at least one away.
 part of cluster
 
 // One timeout and seven round trips, or ten for a return that may use credit.
@@ -39,7 +40,7 @@ pub fn Cluster.recover(edit self, timer: Tick, schedule: [(Tick, Happening)]) ->
     spec before = @saga
     sent = match happening {
       :timeout if deadlines.timer == now => @time_out()
-      :cancellation => @cancel()
+      :cancellation => @hear_shopper()
       :arrival(id, outside) if id < @sent.size => {
         _ = deadlines.arrivals.swap_remove(id)
         @arrive(id, outside)
@@ -53,10 +54,10 @@ pub fn Cluster.recover(edit self, timer: Tick, schedule: [(Tick, Happening)]) ->
     }
 
     if @saga.is_settled() { deadlines.timer = none }
-    spec awaited = if happening is :arrival(id, _) and awaited != id and @saga == before {
-      awaited
-    } else {
-      sent
+    spec awaited = match happening {
+      :arrival(id, _) if awaited != id and @saga == before => awaited
+      :cancellation if sent is none => awaited
+      else => sent
     }
   }
 
@@ -130,6 +131,25 @@ fn Cluster.time_out(edit self) -> MessageId? {
   claim if result is some(id) { id < @sent.size and @sent[id] is :request(_) }
 
   @remind()
+}
+
+fn Cluster.hear_shopper(edit self) -> MessageId? {
+  claim @saga.gift == old @saga.gift and @saga.takes_credit == old @saga.takes_credit
+  claim @saga.is_settled() == (old @saga).is_settled()
+
+  // Either the undoing begins, with fewer round trips left, or the saga waits just as it did.
+  claim if result is some(id) {
+    is_next(self, id)
+      and @sent[id] is :request(_)
+      and 1 <= trips_left(self) <= 3
+      and trips_left(self) < trips_left(old self)
+  } else {
+    @sent == old @sent
+      and trips_left(self) == trips_left(old self)
+      and every message in @sent { is_awaited(@saga, message) == is_awaited(old @saga, message) }
+  }
+
+  @cancel()
 }
 
 fn Cluster.arrive(edit self, id: MessageId, outside: Outside) -> MessageId? {

@@ -12,11 +12,11 @@ spec fn records_match_actions(
   paid: payment.Status,
   actions: [Action],
 ) -> Bool {
-  findings(actions, :fit) + findings(actions, :damaged) == one_if(inspected != :unseen)
+  findings(actions, :fit) + findings(actions, :damaged) <= one_if(inspected != :unseen)
     and (inspected != :inspected(:fit) or findings(actions, :fit) == 1)
     and (inspected != :inspected(:damaged) or findings(actions, :damaged) == 1)
     and times(actions, :by_inspection(:sent_item_back)) == one_if(inspected == :sent_back)
-    and intakes(actions) == one_if(stocked != :unseen)
+    and intakes(actions) <= one_if(stocked != :unseen)
     and on_shelf(actions) == one_if(stocked == :shelved)
     and in_back_room(actions) == one_if(stocked == :held)
     and (stocked == :unseen or findings(actions, :fit) == 1)
@@ -37,15 +37,18 @@ spec fn saga_matches_records(
   has_item = saga.compensations == [:send_back] or saga.compensations == [:send_back, :unreserve]
   stocks_item = saga.compensations == [:send_back, :unstock]
     or saga.compensations == [:send_back, :unstock, :unreserve]
-  is_out_of_stock =
-    stocked == :withdrawn or (stocked == :unseen and findings(actions, :damaged) == 1)
+  is_out_of_stock = stocked is :withdrawn | :unseen
   is_taken_in = (stocks_item and inspected == :inspected(:fit) and stocked is :shelved | :held)
     or (has_item and inspected == :inspected(:damaged) and stocked == :unseen)
   has_card_part = saga.gift < saga.amount
   is_trying_card = has_card_part and saga.attempt >= 1 and saga.declines < 3
   is_card_dead = has_card_part and is_decided and paid.outcome != :paid and saga.declines == 3
-  has_failed = (is_card_dead and saga.was_credit_refused == saga.takes_credit)
-    or (is_before_refund and saga.was_credit_refused)
+  has_failed = if saga.is_cancelled {
+    is_decided and paid.outcome != :paid and not saga.was_credit_refused
+  } else {
+    (is_card_dead and saga.was_credit_refused == saga.takes_credit)
+      or (is_before_refund and saga.was_credit_refused)
+  }
 
   declines(actions) == saga.declines + one_if(has_unheard_decline)
     and saga.declines >= 0
@@ -68,8 +71,7 @@ spec fn saga_matches_records(
           or (is_card_dead and saga.takes_credit))
       :undoing if may_unreserve(saga) => has_failed and is_taken_in
       :undoing => has_failed
-        and ((stocks_item and inspected == :inspected(:fit) and stocked != :unseen)
-          or (has_item and is_out_of_stock and inspected != :unseen))
+        and ((stocks_item and inspected == :inspected(:fit)) or (has_item and is_out_of_stock))
       :undone =>
         has_failed and saga.compensations.is_empty() and is_out_of_stock and inspected == :sent_back
     }
@@ -88,10 +90,14 @@ spec fn has_ever_reserved(credited: credit.Status) -> Bool {
 // The credit node's record tells what it has done, apart from a refusal that it has since
 // forgotten.
 spec fn credit_matches_actions(credited: credit.Status, saga: Saga, actions: [Action]) -> Bool {
-  (reservations(actions) > 0) == has_ever_reserved(credited)
-    and refusals(actions) == one_if(credited is :refused(_) or saga.was_credit_refused)
+  // After a cancellation, "unreserve" may have met any answer to "reserve", or come before it.
+  is_cut_short = saga.is_cancelled and credited == :freed
+
+  (is_cut_short or (reservations(actions) > 0) == has_ever_reserved(credited))
+    and (is_cut_short
+      or refusals(actions) == one_if(credited is :refused(_) or saga.was_credit_refused))
     and issues(actions) == one_if(credited is :issued(_))
-    and frees(actions) == one_if(credited == :freed)
+    and frees(actions) == one_if(credited == :freed and reservations(actions) > 0)
     and cents_as_credit(actions) == (if credited is :issued(amount) { amount.units } else { 0 })
     and (credited is not :reserved(held) or times(actions, :by_credit(:reserved_credit(held))) > 0)
 }
@@ -116,6 +122,11 @@ spec fn saga_matches_credit(saga: Saga, credited: credit.Status) -> Bool {
     :issuing => due > 0 and (credited == :reserved(due) or credited == :issued(due))
     :refunded => if due > 0 { credited == :issued(due) } else { credited == :unseen }
     :undoing | :undone if credited == :freed => true
+    :undoing | :undone if saga.is_cancelled => if is_reserved {
+      credited is not :issued(_)
+    } else {
+      credited == :unseen
+    }
     :undoing | :undone if saga.was_credit_refused => credited == refusing
     :undoing | :undone => credited == holding and is_reserved == has_gift
   }
@@ -134,9 +145,13 @@ spec fn is_harmless(
     :request(:to_inspection(:inspect)) => true
     :request(:to_inspection(:send_back)) =>
       saga.stage == :undone or (saga.stage is :undoing and saga.compensations == [:send_back])
-    :request(:to_stock(:restock)) => saga.stage != :inspecting and fit_findings == 1
+    :request(:to_stock(:restock)) => saga.stage != :inspecting
+      and fit_findings == 1
+      and (stocked != :unseen
+        or saga.stage == :restocking
+        or saga.compensations == [:send_back, :unstock])
     :request(:to_stock(:unstock)) =>
-      saga.stage is :undoing | :undone and stocked != :unseen and not may_unreserve(saga)
+      saga.stage is :undoing | :undone and fit_findings == 1 and not may_unreserve(saga)
     :request(:to_payment(:refund(attempt, amount))) =>
       1 <= attempt <= saga.attempt and amount.units == saga.amount.units - saga.gift.units
     :request(:to_payment(:resolve(attempt))) => 1 <= attempt <= saga.attempt
@@ -154,15 +169,19 @@ spec fn is_harmless(
 spec fn is_harmless_to_credit(message: Message, saga: Saga, credited: credit.Status) -> Bool {
   match message {
     :request(:to_credit(:reserve(amount))) => saga.stage is not :inspecting | :restocking
+      and (credited != :unseen or saga.stage == :reserving or may_unreserve(saga))
       and amount > 0
       and (amount == saga.gift
         or (amount == saga.amount and saga.takes_credit and saga.declines == 3))
     :request(:to_credit(:issue(amount))) =>
       saga.stage is :issuing | :refunded and amount > 0 and amount == credit_due(saga)
     :request(:to_credit(:unreserve)) =>
-      saga.stage is :undoing | :undone and has_ever_reserved(credited)
+      saga.stage is :undoing | :undone and (saga.is_cancelled or has_ever_reserved(credited))
     :reply(:from_credit(:reserved(amount))) => has_ever_reserved(credited)
-      and (amount == saga.gift or credited == :reserved(amount) or credited == :issued(amount))
+      and (saga.is_cancelled
+        or amount == saga.gift
+        or credited == :reserved(amount)
+        or credited == :issued(amount))
     :reply(:from_credit(status)) =>
       status != :unseen and (credited == status or (status is :refused(_) and credited == :freed))
     else => true
