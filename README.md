@@ -4,8 +4,9 @@ A coordinator has each returned item inspected, restocked if it's fit to sell, a
 shelf is full, the item is held in the back room and the refund goes ahead. What was paid by gift
 card goes back as store credit, and so does the rest if the card declines three times and the
 shopper takes credit. If the shopper doesn't, or the credit is refused, the coordinator undoes the
-earlier steps. The five nodes run on a simulated network that loses, delays and repeats messages
-while they crash and restart. A seed repeats a run exactly.
+earlier steps. It does the same for a shopper who cancels in time. The five nodes run on a simulated
+network that loses, delays and repeats messages while they crash and restart. A seed repeats a run
+exactly.
 
 ## Running it
 
@@ -29,7 +30,9 @@ take it. These are some of its lines:
 is fit or damaged, `shelf_full` says that there's no room at first, and `declines` is how many
 refunds the card turns down before it works. It may have three more, all or none: `gift` is the part
 of `amount` that was paid by gift card, `takes_credit` says that the shopper accepts credit for a
-dead card, and `credit_limit` is the most credit that the shopper's account can take.
+dead card, and `credit_limit` is the most credit that the shopper's account can take. With or without
+those, it may have `cancel_after`: how many ticks after the return is opened its shopper cancels,
+from 1 to 4294967295, or empty if they don't.
 
 The exit code is 0 if every rule held, 1 if one was broken, 2 for a mistake in the options or the
 file, and 3 if output was lost. A closed pipe, as after `| head`, ends it quietly with 141.
@@ -43,7 +46,7 @@ file, and 3 if output was lost. A closed pipe, as after `| head`, ends it quietl
 | credit | reserve the gift part, or the whole amount for a dead card | free the reservation | reserved, refused, issued or freed |
 | payment | pay the rest, by a numbered attempt | none, as nothing can fail once it has paid | its latest attempt, and how that ended |
 | credit | issue what's reserved | none, as it's last | as above |
-| coordinator | | | the amount, the gift part, the consent, the stage, the compensations, the attempt, the declines and any refusal |
+| coordinator | | | the amount, the gift part, the consent, the stage, the compensations, the attempt, the declines, any refusal and any cancellation |
 
 Each node saves before it sends, and a request is answered with what's saved, so a repeat does no
 harm. The coordinator sends each attempt at a refund once. After a timeout or a restart it only
@@ -51,15 +54,21 @@ asks how that attempt ended. If the payment node hasn't seen the attempt, it voi
 answers, so "not paid" stays true when the request turns up. Only that answer, or a decline, lets
 the coordinator go on to a new attempt, to credit or to undoing the return.
 
+A cancellation undoes the step that's under way too, without waiting for its answer. If the
+compensation gets there first, the node saves it and does nothing about the step. Money is the
+exception. An uncertain card refund has to be answered first, and the return is undone only if it
+didn't pay. Once the coordinator has begun to issue credit, it's too late to cancel.
+
 The nodes' rules are in src/coordinator.stet, inspection.stet, stock.stet, payment.stet and
 credit.stet. src/cluster.stet joins them and states the claims, and src/simulation.stet drives it.
 
 ## What's proved
 
 These hold for each return, in the code that the simulation runs, for any order, loss or repetition
-of its messages, any timeouts, and any answers from the inspector, the shelf, the card and the
-shopper's account. They take a node's action and its saving to be one write. A crash is then a lost
-message, and a restart a timeout.
+of its messages, any timeouts, a cancellation at any moment, and any answers from the inspector, the
+shelf, the card and the shopper's account. They take a node's action and its saving to be one write,
+and so too hearing a cancellation and saving it. A crash is then a lost message, and a restart a
+timeout.
 
 - The card is paid at most once, and credit is issued at most once. Together they never come to more
   than the amount that the return was opened with, and to exactly that if it ends refunded.
@@ -73,8 +82,12 @@ message, and a restart a timeout.
 - Its item is shelved or held at most once, never both, and never if it was found damaged. It's
   shelved only if there was room, and held only if there was none.
 - A full shelf never decides its refund. The coordinator does the same for a held item as for a
-  shelved one. The undoing begins only when credit has really been refused, or the card has really
-  declined three times and the shopper doesn't take credit.
+  shelved one. The undoing begins only when the shopper has cancelled, credit has really been
+  refused, or the card has really declined three times and the shopper doesn't take credit.
+- Only the shopper's cancellation marks it as cancelled, and no message, timeout or restart erases
+  that. The card gets no new attempt afterward, and the return ends undone unless the attempt that
+  was under way paid. A cancellation changes nothing if credit is already being issued, or the
+  return is already being undone or has ended. At any other time, it's saved.
 - Once its undoing has begun, it hasn't paid out or been given credit, and never will.
 - While a refund is uncertain, the coordinator only asks about it, and only the payment node's
   answer about that attempt moves it on. No credit is reserved, issued or freed meanwhile, even by
@@ -89,9 +102,10 @@ message, and a restart a timeout.
 - Once the network is healthy and every node is up, it settles within 190 ticks: one timeout and
   seven round trips. With a gift part or a shopper who takes credit, it's 250 ticks and ten trips.
   That's from any state that faults can leave it in, and whichever late or repeated messages arrive
-  meanwhile. Healthy means that each new message arrives within 10 ticks, and that the coordinator
-  times out just when it has waited 50. Those conditions are written out in
-  src/proofs/recovery.stet. That the simulator meets them is only tested, by replaying its runs.
+  meanwhile, and whenever the shopper cancels. Healthy means that each new message arrives within 10
+  ticks, and that the coordinator times out just when it has waited 50. Those conditions are written
+  out in src/proofs/recovery.stet. That the simulator meets them is only tested, by replaying its
+  runs.
 
 Two things are proved about the command:
 
@@ -105,17 +119,21 @@ The limits in package.stet keep the clock and unseeded random numbers out of the
 
 ## What's only tested or checked
 
-Every run is audited for rules 1 to 6 of NOTES.md and for credit over the limit, and that's what "no
-rule was broken" means. The audit compares each payment, issue of credit, shelving and hold with the
-return as it was given. It follows the messages, to see that nothing is retried, reversed or settled
-while a refund is uncertain or a credit request is unanswered, and that no credit is reserved when a
-return settles or when the run ends. And it allows 500 ticks to settle after the faults stop, or 560
-with credit, which covers the 300 that a node may take to restart and the 190 or 250 above. It
-doesn't run a seed twice to check rule 7.
+Every run is audited for rules 1 to 6, 10 and 11 of NOTES.md and for credit over the limit, and
+that's what "no rule was broken" means. The audit compares each payment, issue of credit, shelving
+and hold with the return as it was given. It follows the messages, to see that nothing is retried,
+reversed or settled while a refund is uncertain or a credit request is unanswered (though a
+cancellation may free a reservation at once), that no step but an issue of credit is started after a
+cancellation, and that no credit is reserved when a return settles or when the run ends. And it
+allows 500 ticks to settle after the faults stop, or 560 with credit, which covers the 300 that a
+node may take to restart and the 190 or 250 above. It doesn't run a seed twice to check rule 7.
 
 The rest is only tested:
 
-- Faults change no ending: tests compare each one with what a clerk would do by hand.
+- Faults change no ending if the shopper doesn't cancel: tests compare each one with what a clerk
+  would do by hand. They can decide whether a cancellation comes in time.
+- A shopper cancels only as the file says, is heard once and at the right tick, and tries again
+  while the coordinator is down. A run in which nobody cancels prints the same without the column.
 - A full shelf changes no tick or message of a whole run, apart from the words for holding an item.
 - Each return's gift part, consent and limit reach the nodes as they were given, and made-up returns
   meet every path. The credit node crashes only in a run that may need it.
