@@ -66,54 +66,73 @@ credit.stet. src/cluster.stet joins them and states the claims, and src/simulati
 
 These hold for each return, in the code that the simulation runs, for any order, loss or repetition
 of its messages, any timeouts, a cancellation at any moment, and any answers from the inspector, the
-shelf, the card and the shopper's account. They take a node's action and its saving to be one write,
-and so too hearing a cancellation and saving it. A crash is then a lost message, and a restart a
-timeout.
+shelf, the card and the shopper's account. What a node records is the answer that it was given.
+
+The proofs take a node's action and its saving to be one write, and so too hearing a cancellation
+and saving it. A crash is then a lost message, and a restart a timeout. The code around the nodes is
+only tested: that it gives them each return as the file lists it, keeps what they've saved through a
+crash, and prints the right ending.
+
+Money:
 
 - The card is paid at most once, and credit is issued at most once. Together they never come to more
   than the amount that the return was opened with, and to exactly that if it ends refunded.
-- The card is only ever paid the amount less the gift part. The rest is reserved or issued as credit
-  only if the shopper takes credit and the card has really declined three times.
-- Credit is reserved only within the limit, and refused only over it. It's issued only as it was
-  reserved, only when that completes the refund, and is never freed afterward.
-- A late "reserve" never lowers a reservation, and does nothing after a refusal, an issue or a
-  freeing. The card isn't tried after a refusal.
-- No credit is left reserved once the return has settled, or its item has begun to go back.
-- Its item is shelved or held at most once, never both, and never if it was found damaged. It's
-  shelved only if there was room, and held only if there was none.
-- A full shelf never decides its refund. The coordinator does the same for a held item as for a
-  shelved one. The undoing begins only when the shopper has cancelled, credit has really been
-  refused, or the card has really declined three times and the shopper doesn't take credit.
-- Only the shopper's cancellation marks it as cancelled, and no message, timeout or restart erases
-  that. The card gets no new attempt afterward, and the return ends undone unless the attempt that
-  was under way paid. A cancellation changes nothing if credit is already being issued, or the
-  return is already being undone or has ended. At any other time, it's saved.
-- Once its undoing has begun, it hasn't paid out or been given credit, and never will.
-- While a refund is uncertain, the coordinator only asks about it, and only the payment node's
+- The card is only ever paid the amount less the gift part. The card's share is reserved or issued
+  as credit only if the shopper takes credit and the card has really declined three times.
+- While a card refund is uncertain, the coordinator only asks about it, and only the payment node's
   answer about that attempt moves it on. No credit is reserved, issued or freed meanwhile, even by
   a late request. No retry or compensation is sent until every earlier attempt is closed and unpaid.
-- If it ends refunded, the store kept the item, on the shelf or in the back room if it's fit. If it
-  ends undone, the item is in neither, and is back with the shopper.
-- Its item is only taken from where it was put, and only sent back once it's in neither place. The
-  stock node's record says "held" just while the item is in the back room.
-- What a node records is what the inspector, the shelf or the card answered it.
-- A return that's being undone can only end undone. Once a return has ended, no message changes its
-  ending, or makes a node pay, shelve, hold or do anything but answer.
-- Once the network is healthy and every node is up, it settles within 190 ticks: one timeout and
-  seven round trips. With a gift part or a shopper who takes credit, it's 250 ticks and ten trips.
-  That's from any state that faults can leave it in, and whichever late or repeated messages arrive
-  meanwhile, and whenever the shopper cancels. Healthy means that each new message arrives within 10
-  ticks, and that the coordinator times out just when it has waited 50. Those conditions are written
-  out in src/proofs/recovery.stet. That the simulator meets them is only tested, by replaying its
-  runs.
+- Credit is reserved only within the limit, and refused only over it. It's issued only as it was
+  reserved, only when that completes the refund, and is never freed afterward. The limit is for one
+  return, so a shopper with several can get more in all.
+- A late "reserve" never lowers a reservation, and does nothing once credit has been refused, issued
+  or freed. The card isn't tried after a refusal.
+- No credit is left reserved once the return has settled, or its item has begun to go back.
 
-Two things are proved about the command:
+The item:
+
+- An item is shelved or held at most once, never both, and never if the inspector found it damaged.
+  It's shelved only if there was room, and held only if there was none.
+- It's only taken from where it was put, and only sent back once it's in neither place. The stock
+  node's record says "held" just while the item is in the back room.
+- If a return ends refunded, the store kept the item, on the shelf or in the back room if it's fit.
+  If it ends undone, the item is in neither, and is back with the shopper.
+- A full shelf never decides a refund. The coordinator does the same for a held item as for a
+  shelved one.
+
+Cancelling:
+
+- A cancellation that the coordinator hears is saved, unless it's too late, and then it changes
+  nothing. It's too late once the coordinator has decided to issue credit, even if that request is
+  lost, and once the return is being undone or has ended.
+- Nothing else marks a return as cancelled, and no message, timeout or restart erases the mark.
+- Once a cancellation is saved, the coordinator starts no new attempt on the card. One that's under
+  way may still pay. Unless it does, the return ends undone.
+
+When a cancellation is heard is only tested. A shopper who cancels while the coordinator is down may
+be refunded before their next try.
+
+Endings:
+
+- A return is undone only when the shopper has cancelled, credit has really been refused, or the
+  card has really declined three times and the shopper doesn't take credit.
+- A return that's being undone can only end undone. It hasn't paid out or been given credit, and
+  never will.
+- Once a return has ended, no message changes its ending, or makes a node do anything but answer.
+- Once the network is healthy and every node is up, an open return settles within 190 ticks: one
+  timeout and seven round trips. With a gift part or a shopper who takes credit, it's 250 ticks and
+  ten trips. That's from any state that faults can leave it in, even if late or repeated messages
+  are still arriving. Healthy means that each new message arrives within 10 ticks, and that the
+  coordinator times out just when it has waited 50. Those conditions are written out in
+  src/proofs/recovery.stet. That the simulator meets them is only tested, by replaying its runs.
+
+The command:
 
 - Once it has run its seeds, it exits with 0 only if each was audited, for as many returns as were
   asked for, and no audit found a broken rule. Each seed that's audited is one that `--seed`
   accepts. The audit itself, and that it's shown the run's true events, are only tested.
-- The network never plans a loss, a repeat or a delay whose chance is 0, and always plans one whose
-  chance is 100, unless the message is lost. The chances in between are only tested.
+- At a chance of 0, the network never plans a loss, a repeat or a delay. At 100 it always does,
+  though a lost message isn't also repeated or delayed. The chances in between are only tested.
 
 The limits in package.stet keep the clock and unseeded random numbers out of the program.
 
