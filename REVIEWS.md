@@ -40,3 +40,61 @@ are `name,amount,condition,shelf_full,declines`.
 
 The owner has already accepted three gaps: the conditions of the 190-tick claim are only tested, the
 audit doesn't run a seed twice, and memory has no limit. Running out of memory wasn't tried.
+
+## 2027-01-06, at 96bbf39
+One minor bug was found, in `--follow`. None was found in the money, the item or the endings.
+
+### Bug: `--follow` denies a return that the file has
+- **Input:** this file, which has a space after `lamp`, with `--follow lamp`.
+
+      name,amount,condition,shelf_full,declines
+      lamp ,25.00,fit,false,0
+
+- **The right answer:** that return's events, and exit code 0. NOTES.md says that two names are the
+  same if they differ only in spacing, in invisible characters or in how an accent was typed. The
+  program agrees when a row named `lamp` is added, and says "two returns are named lamp".
+- **What it did:** it printed `refund-saga: --follow: there's no return named lamp (see --help)` and
+  exited with 2. Without `--follow`, the table lists the return, and the space can't be seen there.
+- It also refuses `--follow "desk lamp"` if the file's name has a no-break space or two spaces,
+  `--follow café` if the file has `e` and U+0301, and `--follow lamp` if it has U+200B in the name.
+
+### What was tried
+This review looked where the one above didn't.
+- 1,500 random files, each run again with one thing changed: the columns shuffled and quoted, no
+  trace, `--follow`, every shelf full, or the money scaled to near its limit. Nothing else changed.
+- 600,000 returns on the longest paths, in short storms with many crashes. The slowest settled 444
+  ticks after the faults stopped, of the 500 allowed, or 488 of 560 with credit.
+- Six slips planted in a scratch copy: a blind retry, paying a closed attempt, a late restock, a late
+  reservation, shelving a damaged item and dropping a cancellation. The audit caught each within 100
+  seeds, the last with a file of cancellations.
+- Loss, repeats and delays at chances of 1, 50 and 99 came at those rates while the faults lasted.
+- About 70 files and names, many as spreadsheets save them: other encodings and separators, blank
+  rows, local ways to write numbers, other scripts, and one file in another's cell. Also a file
+  replaced during a run, and output that's closed or full.
+- 1,000,000 returns took 48 s and 1.4 GB. 16,000 extra columns, or a million blank rows, took under
+  a second.
+
+### For the owner to decide
+These aren't counted as bugs. The five questions above are still open.
+
+6. **Should a cell that runs over several lines refuse the file?** Ditto marks in an ignored column
+   swallow a row. This file is valid CSV for two returns, so `vase` is never opened or mentioned,
+   55.00 is paid, and the run says "Every return settled".
+
+       name,amount,condition,shelf_full,declines,note
+       lamp,25,fit,false,0,wrong size
+       rug,30,fit,false,0,"
+       vase,40,fit,false,0,"
+
+7. **Should a last row with no line ending get a warning?** A file that's cut inside its last cell
+   can be read as whole. With the credit columns, `lamp,25.00,fit,false,0,20.00,false,100.00` is
+   refunded. Cut after `10`, it ends "undone: credit refused", and "no rule was broken".
+8. **Should a refused gift part cost the shopper the card's part too?** NOTES.md says that it does.
+   With the credit columns, `sofa,640.00,fit,false,0,0.01,false,0` ends "undone: credit refused"
+   over one cent, and the working card isn't tried for the other 639.99.
+9. **Should a name be allowed the invisible marks U+200E and U+200F?** They come with pasted Hebrew
+   or Arabic text. One refuses the whole file with "name: has to be printable, and can't be blank",
+   on a line that looks right. Other invisible characters, such as U+200B, are accepted.
+
+The accepted gap about memory was tried too. Under a limit of 1 GB, `--returns 3000000` stops with
+"The program ran out of memory" and exit code 102, which README.md doesn't list.
