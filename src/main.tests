@@ -265,6 +265,17 @@ test "a bad cancel_after refuses the file, and names its column" with scenarios 
   expect_refusal("{cancel_header}\n{lamp},{cell}\n", "cancel_after")
 }
 
+test "a nearly right heading refuses the file, and the error spells it" with scenarios {
+  (headings, cells, column) = each(
+    ("Gift,Takes_Credit,Credit_Limit", "20.00,true,100.00", "gift"),
+    ("Cancel After", "1", "cancel_after"),
+    (" cancel_after", "1", "cancel_after"),
+    ("cancel_after,cancel_after ", ",1", "cancel_after"),
+    ("Gift,Gift", "1,1", "gift"),
+  )
+  expect_refusal("{plain_header},{headings}\n{lamp},{cells}\n", column)
+}
+
 test "a shopper who doesn't cancel, or would after it's settled, changes nothing" with scenarios {
   arguments = "--trace --seed {each(1..=3)}"
   cell = each("", "3000", "4294967295")
