@@ -115,3 +115,97 @@ test "cancel_after takes a whole number as declines does" {
 test "made-up returns aren't cancelled" (seed: Int) {
   expect generate(seed, 20).all(item => item.cancel_after is none)
 }
+
+// The known columns, each with a cell that isn't its default.
+table Column   | cell: Str {
+  name         | "lamp"
+  amount       | "25"
+  condition    | "damaged"
+  shelf_full   | "true"
+  declines     | "2"
+  gift         | "20"
+  takes_credit | "true"
+  credit_limit | "100"
+  cancel_after | "1"
+}
+
+table Filler | typed: Char {
+  space      | ' '
+  tab        | '\t'
+  no_break   | '\u{a0}'
+  zero_width | '\u{200b}'
+  underscore | '_'
+  hyphen     | '-'
+  dash       | '–'
+  question   | '?'
+  euro       | '€'
+}
+
+// A column's heading, as someone might type it. Its letters are right, but for their case.
+data Heading {
+  column: Column,
+  capitals: List<u8>,  // These positions, and the fillers', wrap around.
+  drops_underscore: Bool,
+  fillers: List<(u8, Filler)>,
+}
+
+fn Heading.typed(self) -> Text {
+  var chars = @column.name.char_list().filter(char => char != '_' or not @drops_underscore)
+  for position in @capitals {
+    at = Int(position) % chars.size
+    chars[at] = unicode.upper_char(chars[at])
+  }
+
+  for (position, filler) in @fillers {
+    chars.insert(Int(position) % (chars.size + 1), filler.typed)
+  }
+
+  chars.map(char => "{char}").join("")
+}
+
+// A file of one return, with these columns and then a cell under one more heading.
+fn file_with(columns: [Column], heading: Str, cell: Str) -> Text {
+  headings = columns.map(column => column.name).join(",")
+  "{headings},{heading}\n{columns.map(column => column.cell).join(",")},{cell}\n"
+}
+
+const full_return = Return {
+  name: "lamp",
+  amount: 25.00,
+  condition: :damaged,
+  shelf_full: true,
+  declines: 2,
+  gift: 20.00,
+  takes_credit: true,
+  credit_limit: 100.00,
+  cancel_after: 1,
+}
+
+fn refusal_of(file: Str) -> Text {
+  _ = parse(file) catch e { return "{e}" }
+  "it was accepted"
+}
+
+test "however a known heading is typed, its column is read or the error spells it" (
+  heading: Heading,
+) {
+  (column, typed) = (heading.column, heading.typed())
+  alone = file_with(Column.all.filter(other => other != column), typed, column.cell)
+  if typed == column.name {
+    expect parse(alone) == [full_return]
+  } else {
+    expect refusal_of(alone).starts_with("{column.name}: ")
+    expect refusal_of(file_with(Column.all, typed, column.cell)).starts_with("{column.name}: ")
+  }
+}
+
+test "a heading with a letter or a digit too many is ignored" (heading: Heading) {
+  for extra in ["s", "2", "_note", "é", "備考", "٣"] {
+    expect parse(file_with(Column.all, heading.typed() + extra, "x")) == [full_return]
+    expect parse(file_with(Column.all, extra + heading.typed(), "x")) == [full_return]
+  }
+}
+
+test "a heading that lacks letters is ignored" {
+  expect parse(file_with(Column.all, each("cancel_afer", "Credit", "#", ""), "x")) == [full_return]
+}
