@@ -25,6 +25,7 @@
 10. A return ends cancelled only if its shopper cancelled it, and the shopper then has the item back.
 11. A crash never makes the coordinator forget a cancellation that it has heard.
 12. A run in which nobody cancels prints just what it would without the `cancel_after` column.
+13. A known column is never ignored because of its heading's case, spacing or punctuation.
 
 ## Other rules
 - A damaged item is refunded in full. It's neither shelved nor held, whatever `shelf_full` says.
@@ -81,8 +82,10 @@
   row refuses the whole file. With a file, `--returns` is ignored.
 - A file has all of `gift`, `takes_credit` and `credit_limit`, with no empty cell, or has none, and
   then nobody gets credit. It may have `cancel_after`, whose cells are empty or from 1 to
-  4294967295. Every other column is needed. A heading has to be spelled exactly, and one that isn't
-  known is ignored. A whole number may also be written as " 5", "+5" or "5.0".
+  4294967295. Every other column is needed. A whole number may also be written as " 5", "+5" or
+  "5.0".
+- In a heading, the letters and digits of any script count, so `gift備考` is ignored and `gift (€)`
+  refuses the file. The error is about the first heading that's nearly right.
 - Two names are the same if they differ only in the spacing around their words, in invisible
   characters, or in how an accent was typed. A name with nothing visible is blank. Case matters, so
   "Lamp" and "lamp" are two returns.

@@ -34,6 +34,11 @@ dead card, and `credit_limit` is the most credit that the shopper's account can 
 those, it may have `cancel_after`: how many ticks after the return is opened its shopper cancels,
 from 1 to 4294967295, or empty if they don't.
 
+Those nine headings have to be spelled exactly. One that differs only in case, or in anything but
+its letters and digits, such as `Cancel After`, refuses the file, even beside the exact one. The
+error gives the right spelling. Any other heading is ignored with its column, and without a warning:
+`gift_note`, but also the misspelled `cancel_afer`, under which nobody cancels.
+
 The exit code is 0 if every rule held, 1 if one was broken, 2 for a mistake in the options or the
 file, and 3 if output was lost. A closed pipe, as after `| head`, ends it quietly with 141.
 

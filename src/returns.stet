@@ -43,9 +43,32 @@ fn as_seen(name: Str) -> Text {
   unicode.nfc(unicode.words(visible).join(" "))
 }
 
+// A heading's letters and digits, without their case.
+fn heading_key(heading: Str) -> List<Char> {
+  unicode.fold_full(heading).chars.filter(char => unicode.is_letter(char) or unicode.is_digit(char))
+}
+
+// Refuses a heading that's nearly right, since its column would be ignored.
+fn check_headings(text: Str) {
+  columns = Map.of(csv.column_names<Return>(), column => (heading_key(column), column))
+  var reader = csv.reader(text, ',')
+  if not reader.next() { return }
+  for heading in reader.row {
+    if columns.get(heading_key(heading)) is some(column) and heading != column {
+      fail csv.RecordError {
+        column,
+        line: reader.line,
+        message: "the heading has to be spelled exactly",
+        hint: "the file has '{heading}'",
+      }
+    }
+  }
+}
+
 // Reads CSV with a column for each field of Return. Names have to look different, since two rows
 // with one name would be refunded as two returns.
 pub fn parse(text: Str) -> List<Return> {
+  check_headings(text)
   has_credit = csv.named_reader(text, ',').names.any(name => credit_columns.has(name))
   var allow_missing: List<Str> = ["cancel_after"]
   if not has_credit { allow_missing.extend(credit_columns) }
