@@ -223,12 +223,12 @@ test "a mistake in the file exits with 2, and says where it is" with scenarios {
   })
 }
 
-fn expect_refusal(file: Str, column: Str) {
+fn expect_refusal(file: Str, error_start: Str) {
   with_tool(() => {
     write_file("returns.csv", file)
     ran = run_command("returns.csv")
     expect ran.exit_code == 2 and ran.stdout == ""
-    expect ran.stderr.starts_with("refund-saga: {column}")
+    expect ran.stderr.starts_with("refund-saga: {error_start}")
   })
 }
 
@@ -274,6 +274,11 @@ test "a nearly right heading refuses the file, and the error spells it" with sce
     ("Gift,Gift", "1,1", "gift"),
   )
   expect_refusal("{plain_header},{headings}\n{lamp},{cells}\n", column)
+}
+
+test "ditto marks that would swallow a return refuse the file" with scenarios {
+  rows = "lamp,25,fit,false,0,wrong size\nrug,30,fit,false,0,\"\nvase,40,fit,false,0,\"\n"
+  expect_refusal("{plain_header},note\n{rows}", "a cell can't hold a line break, on line 3 ")
 }
 
 test "a shopper who doesn't cancel, or would after it's settled, changes nothing" with scenarios {
