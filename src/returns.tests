@@ -209,3 +209,61 @@ test "a heading with a letter or a digit too many is ignored" (heading: Heading)
 test "a heading that lacks letters is ignored" {
   expect parse(file_with(Column.all, each("cancel_afer", "Credit", "#", ""), "x")) == [full_return]
 }
+
+// What an ignored column may hold. It's whole if it's one cell, with no line break.
+table Note     | typed: Str          | is_whole: Bool {
+  empty        | ""                  | true
+  plain        | "wrong size"        | true
+  quoted_comma | `"torn, stained"`   | true
+  quoted_quote | `"12"" shade"`      | true
+  ditto        | `"`                 | false
+  opens_quote  | `"torn`             | false
+  inches       | `12"`               | false
+  two_lines    | "\"torn\nstained\"" | false
+}
+
+type Line = empty | blank_row | listed(Note)
+type Lines = List<Line> where it.size <= 6
+
+test "a file is read just if its cells are whole, with a return for each line that isn't blank" (
+  heading: Note,
+  lines: Lines,
+  has_crlf: Bool,
+  ends_last_row: Bool,
+) {
+  var rows: List<Text> = ["name,amount,condition,shelf_full,declines,{heading.typed}"]
+  var expected = List<Return>()
+  for index, line in lines {
+    match line {
+      :empty => rows.push("")
+      :blank_row => rows.push(",,,,,")
+      :listed(note) => {
+        rows.push("r{index},25,fit,false,0,{note.typed}")
+        expected.push(Return { name: "r{index}", amount: 25.00 })
+      }
+    }
+  }
+
+  if ends_last_row { rows.push("") }
+  file = rows.join(if has_crlf { "\r\n" } else { "\n" })
+  if heading.is_whole and not lines.any(line => line is :listed(note) and not note.is_whole) {
+    expect parse(file) == expected
+  } else {
+    expect parse(file) fails _
+  }
+}
+
+test "a line break in any cell or heading is refused, by the line on which its row begins" {
+  var rows: List<List<Text>> = [
+    ["id", "name", "amount", "condition", "shelf_full", "declines", ""],
+    ["A1", "lamp", "25", "fit", "false", "0", "torn"],
+    ["", "", "", "", "", "", ""],
+    ["A2", "rug", "30", "fit", "false", "0", ""],
+  ]
+  (row, column) = (each(0..4), each(0..7))
+  rows[row][column] = "\"{rows[row][column]}{each("\n", "\r", "\r\n")}\""
+
+  // Each row comes after an empty line.
+  file = rows.map(cells => "\n{cells.join(",")}\n").join("")
+  expect refusal_of(file).contains(", on line {2 * row + 2} (")
+}
