@@ -26,6 +26,7 @@
 11. A crash never makes the coordinator forget a cancellation that it has heard.
 12. A run in which nobody cancels prints just what it would without the `cancel_after` column.
 13. A known column is never ignored because of its heading's case, spacing or punctuation.
+14. A file that's accepted has one return for each line after its headings that isn't a blank row.
 
 ## Other rules
 - A damaged item is refunded in full. It's neither shelved nor held, whatever `shelf_full` says.
@@ -80,6 +81,7 @@
   over all runs, and are printed even if they're 0.00.
 - In a file, names are unique and printable, and an amount is more than 0, in whole cents. One bad
   row refuses the whole file. With a file, `--returns` is ignored.
+- A blank row is an empty line, or has an empty cell for each heading. It's skipped.
 - A file has all of `gift`, `takes_credit` and `credit_limit`, with no empty cell, or has none, and
   then nobody gets credit. It may have `cancel_after`, whose cells are empty or from 1 to
   4294967295. Every other column is needed. A whole number may also be written as " 5", "+5" or

@@ -39,6 +39,11 @@ its letters and digits, such as `Cancel After`, refuses the file, even beside th
 error gives the right spelling. Any other heading is ignored with its column, and without a warning:
 `gift_note`, but also the misspelled `cancel_afer`, under which nobody cancels.
 
+Each row has to be on one line. A line feed or a carriage return in any cell or heading refuses the
+file, even in an ignored column, and the error gives the line on which that row begins. That keeps
+two ditto marks (`"`) from swallowing a return, but a real note of two lines is refused too. Quoted
+commas and quotes work, and so do rows that end in CRLF.
+
 The exit code is 0 if every rule held, 1 if one was broken, 2 for a mistake in the options or the
 file, and 3 if output was lost. A closed pipe, as after `| head`, ends it quietly with 141.
 

@@ -1455,3 +1455,46 @@ test "a crash just after a cancellation doesn't forget it" with scenarios {
       """,
   )
 }
+
+// The totals for two returns that come to 55.00, and are refunded with no faults.
+fn totals_for_two(messages: Int) -> Text {
+  """
+        2  returns refunded
+        0  of those, with the item held in the back room
+        0  returns undone
+    55.00  paid to cards
+     0.00  issued as store credit
+       {messages}  messages sent
+        0  messages lost
+        0  messages repeated
+        0  messages delayed
+        0  crashes
+        0  crashes between saving and sending
+        0  refunds asked about that had been paid
+        0  attempts asked about that hadn't arrived, and were voided
+        0  late or repeated refund requests refused
+        0  of those, refused after the return was undone
+    {all_well}
+    """
+}
+
+test "other columns, quoted commas and quotes, CRLF and no last line ending all work"
+    with scenarios {
+  rows = [
+    "name,amount,condition,shelf_full,declines,gift_note,Order ID",
+    `lamp,25.00,fit,false,0,"12"" shade, torn",A1`,
+    `rug,30.00,damaged,false,0,"""",A2`,
+  ]
+  expected = """
+    return  amount  item     attempts  settled  ending
+    lamp     25.00  fit             1       22  refunded
+    rug      30.00  damaged         1       23  refunded
+
+    {totals_for_two(10)}
+    """
+  with_tool(() => {
+    write_file("returns.csv", rows.join("\r\n"))
+    ran = run_command("returns.csv --faults-stop 0")
+    expect ran.exit_code == 0 and ran.stdout == expected
+  })
+}

@@ -65,10 +65,25 @@ fn check_headings(text: Str) {
   }
 }
 
+// Refuses a line break in any cell or heading, since two stray quotes would hide the rows between.
+fn check_line_breaks(text: Str) {
+  var reader = csv.reader(text, ',')
+
+  // Invalid CSV is left for csv.decode, so that a bad row above it is still reported first.
+  while (reader.next() catch csv.ParseError(_) { false }) {
+    if reader.row.any(cell => cell.has('\n') or cell.has('\r')) {
+      fail error.other(
+        "a cell can't hold a line break, on line {reader.line} (is there a stray quote?)"
+      )
+    }
+  }
+}
+
 // Reads CSV with a column for each field of Return. Names have to look different, since two rows
 // with one name would be refunded as two returns.
 pub fn parse(text: Str) -> List<Return> {
   check_headings(text)
+  check_line_breaks(text)
   has_credit = csv.named_reader(text, ',').names.any(name => credit_columns.has(name))
   var allow_missing: List<Str> = ["cancel_after"]
   if not has_credit { allow_missing.extend(credit_columns) }

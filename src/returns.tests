@@ -265,5 +265,5 @@ test "a line break in any cell or heading is refused, by the line on which its r
 
   // Each row comes after an empty line.
   file = rows.map(cells => "\n{cells.join(",")}\n").join("")
-  expect refusal_of(file).contains(", on line {2 * row + 2} (")
+  expect "{refusal_of(file)} ".contains(", on line {2 * row + 2} ")
 }
