@@ -1498,3 +1498,33 @@ test "other columns, quoted commas and quotes, CRLF and no last line ending all 
     expect ran.exit_code == 0 and ran.stdout == expected
   })
 }
+
+test "--follow finds a name that has a space after it, and not one in another case" with scenarios {
+  expected = """
+         0            the faults stop
+         0  lamp      coordinator opens the return
+         0  lamp      coordinator sends "inspect"
+         6  lamp      inspection gets "inspect" and finds the item fit
+         6  lamp      inspection sends "fit"
+         9  lamp      coordinator gets "fit"
+         9  lamp      coordinator sends "restock"
+        13  lamp      stock gets "restock" and shelves the item
+        13  lamp      stock sends "shelved"
+        15  lamp      coordinator gets "shelved"
+        15  lamp      coordinator sends "refund #1 of 25.00"
+        19  lamp      payment gets "refund #1 of 25.00" and PAYS 25.00
+        19  lamp      payment sends "#1 paid"
+        22  lamp      coordinator gets "#1 paid"
+        22  lamp      SETTLED, refunded
+
+    return  amount  item  attempts  settled  ending
+    lamp     25.00  fit          1       22  refunded
+    Lamp     30.00  fit          1       28  refunded
+
+    {totals_for_two(12)}
+    """
+  rows = ["lamp ,25.00,fit,false,0", "Lamp,30.00,fit,false,0"]
+  with_tool(() => {
+    expect output_for(rows, "--faults-stop 0 --follow lamp") == expected
+  })
+}
