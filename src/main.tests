@@ -1,5 +1,6 @@
 // These tests run the real main on a simulated machine.
 import server/scenarios { run_command, write_file }
+import ./typing { Typing }
 
 const all_well = "\nEvery return settled, and no rule was broken.\n"
 
@@ -1526,5 +1527,39 @@ test "--follow finds a name that has a space after it, and not one in another ca
   rows = ["lamp ,25.00,fit,false,0", "Lamp,30.00,fit,false,0"]
   with_tool(() => {
     expect output_for(rows, "--faults-stop 0 --follow lamp") == expected
+  })
+}
+
+test "--follow finds a return by just the names that would list it twice" (
+  listed: Typing,
+  other: Typing,
+) with scenarios {
+  if listed.is_blank() { return }
+  asked = each(other, Typing { ..other, name: listed.name })
+  (rug, row) = ("rug,1,fit,false,0", "{listed.typed()},1,fit,false,0")
+  with_tool(() => {
+    write_file("both.csv", "{plain_header}\n{row}\n{asked.typed()},1,fit,false,0\n")
+    is_listed_twice = run_command("both.csv").stderr.contains("two returns are named")
+    expect is_listed_twice == (asked.name == listed.name)
+
+    traced = output_for([rug, row], "--trace")
+    followed = run_command("returns.csv --follow '{asked.typed()}'")
+    if is_listed_twice {
+      expect followed.exit_code == 0
+      expect followed.stdout.lines() == traced.lines().filter(line => not line.contains("  rug  "))
+      expect followed.stdout.contains("  {listed.typed().pad_end(8)}  coordinator opens")
+      expect followed.stdout.contains("\n{listed.typed()}  ")
+    } else {
+      expect followed.exit_code == 2 and followed.stdout == ""
+      expect followed.stderr.contains("there's no return named")
+    }
+  })
+}
+
+test "--follow finds nothing by a name that a file couldn't have" with scenarios {
+  name = each("r1\t", "r1\n", "r1\u{202e}", "\u{2066}r1", "")
+  with_tool(() => {
+    ran = run_command("--follow '{name}'")
+    expect ran.exit_code == 2 and ran.stderr.contains("there's no return named")
   })
 }

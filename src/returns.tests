@@ -1,3 +1,5 @@
+import ./typing { Typing }
+
 test "a full shelf and a declining card recover after they've been tried" {
   item = Return { name: "lamp", amount: 25.00, shelf_full: true, declines: 2 }
   declined = Action.by_payment(:card_declined)
@@ -39,42 +41,6 @@ test "a return that's listed again with a space after its name is refused" {
   ) fails _
 }
 
-// Names that a reader can tell apart, as their words. The first is blank.
-const names: [[Str]; 7] = [[], ["lamp"], ["Lamp"], ["la", "mp"], ["café"], ["cafe"], ["椅子"]]
-
-table Space   | typed: Str {
-  plain       | " "
-  double      | "  "
-  no_break    | "\u{a0}"
-  ideographic | "\u{3000}"
-}
-
-table Invisible   | typed: Str {
-  zero_width      | "\u{200b}"
-  byte_order_mark | "\u{feff}"
-  soft_hyphen     | "\u{ad}"
-  selector        | "\u{fe0f}"
-  filler          | "\u{3164}"
-}
-
-type NameIndex = Int where 0 <= it < 7
-
-// One of `names`, as it might be typed or pasted.
-data Typing {
-  name: NameIndex,
-  before: Space?,
-  between: Space,
-  after: Space?,
-  after_each_char: Invisible?,
-  splits_accents: Bool,
-}
-
-fn Typing.typed(self) -> Text {
-  var spelled = "{@before?.typed else ""}{names[@name].join(@between.typed)}{@after?.typed else ""}"
-  if @splits_accents { spelled = spelled.replace("é", "e\u{301}") }
-  spelled.char_list().map(char => "{char}{@after_each_char?.typed else ""}").join("")
-}
-
 test "a file is read just if a reader can see each name and tell it from the others" (
   first: Typing,
   second: Typing,
@@ -82,7 +48,7 @@ test "a file is read just if a reader can see each name and tell it from the oth
   typed = [first.typed(), "rug", second.typed()]
   rows = typed.map(name => "{name},1,fit,false,0\n").join("")
   file = "name,amount,condition,shelf_full,declines\n{rows}"
-  if first.name == second.name or names[first.name].is_empty() or names[second.name].is_empty() {
+  if first.name == second.name or first.is_blank() or second.is_blank() {
     expect parse(file) fails _
   } else {
     expect parse(file).map(item => "{item.name}") == typed
