@@ -27,6 +27,7 @@
 12. A run in which nobody cancels prints just what it would without the `cancel_after` column.
 13. A known column is never ignored because of its heading's case, spacing or punctuation.
 14. A file that's accepted has one return for each line after its headings that isn't a blank row.
+15. `--follow` and the check for a return listed twice always agree on whether two names are the same.
 
 ## Other rules
 - A damaged item is refunded in full. It's neither shelved nor held, whatever `shelf_full` says.
@@ -91,6 +92,8 @@
 - Two names are the same if they differ only in the spacing around their words, in invisible
   characters, or in how an accent was typed. A name with nothing visible is blank. Case matters, so
   "Lamp" and "lamp" are two returns.
+- `--follow` takes any spelling of a name that a file could have, for a made-up return too. One that
+  isn't printable, as with a tab in it, finds nothing. A name is printed as the file has it.
 - A run breaks rule 6 if a return isn't settled 500 ticks after the faults stop, or is open again at
   the end. One that has a gift part or takes credit has 560, for three more round trips.
 - A run breaks rule 4 if a return settles while its refund is uncertain, too, or goes on before the

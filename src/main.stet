@@ -44,9 +44,16 @@ fn Options.plan(self, seed: Seed) -> Plan {
   Plan { seed, faults, crashes: @crashes, faults_stop: @faults_stop }
 }
 
-fn Options.shows(self, event: Event, items: [Return]) -> Bool {
-  name = @follow else return @trace
-  if event is :of_return(index, _) { items[index].name == name } else { true }
+// The position of the return to follow, or none without --follow.
+fn Options.followed(self, items: [Return]) -> Size? {
+  name = try @follow
+  returns.find_named(items, name)
+    else fail cli.invalid("refund-saga", "--follow: there's no return named {name}")
+}
+
+fn Options.shows(self, event: Event, followed: Size?) -> Bool {
+  if followed is none { return @trace }
+  if event is :of_return(index, _) { index == followed } else { true }
 }
 
 fn read_returns(file: cli.File?) -> List<Return>? {
@@ -64,15 +71,12 @@ fn run_seed(
   print: fn([u8]) fails io.Error,
 ) -> List<Text> {
   plan = options.plan(seed)
-  if options.follow is some(name) and not items.any(item => item.name == name) {
-    fail cli.invalid("refund-saga", "--follow: there's no return named {name}")
-  }
-
+  followed = options.followed(items)
   var conducts = List.filled(items.size, Conduct())
   records = simulate(plan, items, (tick, event) => {
     if event is :of_return(index, step) { conducts[index].observe(step) }
     tally.observe(event)
-    if options.shows(event, items) { print(story.line(tick, event, items)) }
+    if options.shows(event, followed) { print(story.line(tick, event, items)) }
   })
 
   if options.trace or options.follow is not none { print("\n") }

@@ -43,6 +43,13 @@ fn as_seen(name: Str) -> Text {
   unicode.nfc(unicode.words(visible).join(" "))
 }
 
+// The position of the return that a row with this name would list again.
+pub fn find_named(items: [Return], name: Str) -> Size? {
+  if not is_name(name) { return none }
+  seen = as_seen(name)
+  items.find_where(item => as_seen(item.name) == seen)
+}
+
 // A heading's letters and digits, without their case.
 fn heading_key(heading: Str) -> List<Char> {
   unicode.fold_full(heading).chars.filter(char => unicode.is_letter(char) or unicode.is_digit(char))
