@@ -1563,3 +1563,36 @@ test "--follow finds nothing by a name that a file couldn't have" with scenarios
     expect ran.exit_code == 2 and ran.stderr.contains("there's no return named")
   })
 }
+
+test "a pasted Hebrew or Arabic name may carry a direction mark" with scenarios {
+  expect_output(
+    [
+      "\u{200f}\u{5de}\u{5e0}\u{5d5}\u{5e8}\u{5d4},25.00,fit,false,0",
+      "rug\u{200e},30.00,fit,true,0",
+      "\u{645}\u{635}\u{628}\u{627}\u{62d}\u{61c},40.00,fit,false,3",
+    ],
+    "--runs 2",
+    """
+           4  returns refunded
+           2  of those, with the item held in the back room
+           2  returns undone
+      110.00  paid to cards
+        0.00  issued as store credit
+         154  messages sent
+          33  messages lost
+          23  messages repeated
+          32  messages delayed
+          19  crashes
+           4  crashes between saving and sending
+           1  refunds asked about that had been paid
+           4  attempts asked about that hadn't arrived, and were voided
+           5  late or repeated refund requests refused
+           0  of those, refused after the return was undone
+
+      """,
+  )
+}
+
+test "a direction mark doesn't make another name" with scenarios {
+  expect_refusal("{plain_header}\n{lamp}\nlamp\u{200f},25.00,fit,false,0\n", "two returns")
+}
