@@ -1,3 +1,5 @@
+import ./typing { Typing }
+
 test "a broken rule is reported with its seed and its return" {
   items = [Return { name: "lamp", amount: 25.00 }]
   records = [Record { stage: :refunding }]
@@ -35,4 +37,17 @@ test "a cancelled return is called that only if it was undone" {
   record = Record { stage, is_cancelled: true, settled_at: 600 }
   expect endings([Return { name: "lamp", amount: 25.00 }], [record]).lines()[1]
     == "lamp     25.00  fit          0      600  {ending}"
+}
+
+test "the table has each name as it was typed, and its columns line up" (typings: List<Typing>) {
+  items = typings
+    .filter(name => not name.is_blank())
+    .map(name => Return { name: name.typed(), amount: 25.00 })
+  lines = endings(items, List.filled(items.size, Record {})).lines().map(line => "{line}")
+  width = max(items.map(item => unicode.display_width(item.name)).max() else 0, "return".size)
+  expect lines.size == items.size + 1 and lines[0].starts_with("{"return".pad_end(width)}  amount")
+  for index, item in items {
+    padding = " ".repeat(width - unicode.display_width(item.name))
+    expect lines[index + 1] == "{item.name}{padding}   25.00  fit          0    never  not opened"
+  }
 }

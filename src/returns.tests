@@ -55,6 +55,21 @@ test "a file is read just if a reader can see each name and tell it from the oth
   }
 }
 
+test "a name may hide any invisible character but an embedding, an override or an isolate" {
+  for code in u32(0)..=0x10ffff {
+    char = Char.of(code) else continue
+    if not unicode.is_default_ignorable(char) { continue }
+    file = "name,amount,condition,shelf_full,declines\nla{char}mp,1,fit,false,0\n"
+    if char is '\u{202a}'..='\u{202e}' | '\u{2066}'..='\u{2069}' {
+      expect refusal_of(file).contains("has to be printable")
+    } else {
+      expect parse(file) == [Return { name: "la{char}mp", amount: 1.00 }]
+      expect refusal_of("{file}lamp,1,fit,false,0\n") == "two returns are named lamp"
+      expect refusal_of("{file}{char},1,fit,false,0\n").contains("can't be blank, on line 3")
+    }
+  }
+}
+
 test "the columns about credit are read in any order, up to the ends of their ranges" {
   (cells, gift, takes_credit, credit_limit): (Str, Credit, Bool, Credit) =
     each(("0,true,25", 25.00, true, 0.00), ("0.01,false,0", 0.00, false, 0.01))

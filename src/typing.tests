@@ -16,6 +16,9 @@ pub table Invisible | typed: Str {
   soft_hyphen       | "\u{ad}"
   selector          | "\u{fe0f}"
   filler            | "\u{3164}"
+  left_to_right     | "\u{200e}"
+  right_to_left     | "\u{200f}"
+  arabic_letter     | "\u{61c}"
 }
 
 pub type NameIndex = Int where 0 <= it < 7
