@@ -92,6 +92,8 @@
 - Two names are the same if they differ only in the spacing around their words, in invisible
   characters, or in how an accent was typed. A name with nothing visible is blank. Case matters, so
   "Lamp" and "lamp" are two returns.
+- The direction marks U+200E, U+200F and U+061C are invisible characters like any other. A name with
+  one of U+202A to U+202E or U+2066 to U+2069 isn't printable.
 - `--follow` takes any spelling of a name that a file could have, for a made-up return too. One that
   isn't printable, as with a tab in it, finds nothing. A name is printed as the file has it.
 - A run breaks rule 6 if a return isn't settled 500 ticks after the faults stop, or is open again at

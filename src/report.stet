@@ -29,11 +29,12 @@ pub table describe_stage(
 }
 
 pub fn endings(items: [Return], records: [Record]) -> Text {
-  var rows: List<List<Text>> = [["return", "amount", "item", "attempts", "settled", "ending"]]
+  var names: List<Str> = ["return"]
+  var rows: List<List<Text>> = [["amount", "item", "attempts", "settled", "ending"]]
   for index, item in items {
     record = records[index]
+    names.push(item.name)
     rows.push([
-      item.name,
       "{item.amount}",
       item.condition.name,
       "{record.actions.count(action => action is :by_payment(_))}",
@@ -46,7 +47,18 @@ pub fn endings(items: [Return], records: [Record]) -> Text {
     ])
   }
 
-  unicode.format_table(rows, [:left, :right, :left, :right, :right])
+  with_names(names, unicode.format_table(rows, [:right, :left, :right, :right]))
+}
+
+// Puts a column of names before the others. format_table would drop their direction marks.
+fn with_names(names: [Str], columns: Str) -> Text {
+  var width = 0, text = ""
+  for name in names { width = max(width, unicode.display_width(name)) }
+  for index, line in columns.lines() {
+    text.add("{unicode.pad_end(names[index], width)}  {line}\n")
+  }
+
+  text
 }
 
 // A line for each rule that the run broke.

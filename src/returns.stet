@@ -30,7 +30,13 @@ Return is csv.Csv
 const credit_columns: [Str] = ["gift", "takes_credit", "credit_limit"]
 
 fn is_name(text: Str) -> Bool {
-  not as_seen(text).is_empty() and not text.chars.any(char => char.is_unsafe_to_print())
+  not as_seen(text).is_empty() and text.chars.all(is_printable)
+}
+
+// These three marks come with pasted Hebrew or Arabic. Each acts like an invisible letter, and
+// can't turn the rest of a line around as an override would.
+fn is_printable(char: Char) -> Bool {
+  not char.is_unsafe_to_print() or char is '\u{200e}' | '\u{200f}' | '\u{61c}'
 }
 
 // A name as a reader sees it, however it's spaced, its accents were typed, or it hides characters.
