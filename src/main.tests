@@ -1596,3 +1596,7 @@ test "a pasted Hebrew or Arabic name may carry a direction mark" with scenarios 
 test "a direction mark doesn't make another name" with scenarios {
   expect_refusal("{plain_header}\n{lamp}\nlamp\u{200f},25.00,fit,false,0\n", "two returns")
 }
+
+test "a blank Braille cell doesn't make another name" with scenarios {
+  expect_refusal("{plain_header}\n{lamp}\nlamp\u{2800},25.00,fit,false,0\n", "two returns")
+}
