@@ -70,6 +70,23 @@ test "a name may hide any invisible character but an embedding, an override or a
   }
 }
 
+test "a Braille cell is a space just if it has no dots" {
+  for dots in u32(0)..=255 {
+    cell = Char.of(0x2800 + dots) else panic("every cell is a character")
+    header = "name,amount,condition,shelf_full,declines"
+    alone = "{header}\n{cell}{cell},1,fit,false,0\n"
+    inside = "{header}\nla{cell}mp,1,fit,false,0\nlamp,1,fit,false,0\n"
+    beside_space = "{inside}la mp,1,fit,false,0\n"
+    expect parse(inside).size == 2
+    if dots == 0 {
+      expect refusal_of(alone).contains("can't be blank")
+      expect refusal_of(beside_space) == `two returns are named "la mp"`
+    } else {
+      expect parse(alone).size == 1 and parse(beside_space).size == 3
+    }
+  }
+}
+
 test "the columns about credit are read in any order, up to the ends of their ranges" {
   (cells, gift, takes_credit, credit_limit): (Str, Credit, Bool, Credit) =
     each(("0,true,25", 25.00, true, 0.00), ("0.01,false,0", 0.00, false, 0.01))

@@ -8,6 +8,8 @@ pub table Space | typed: Str {
   double        | "  "
   no_break      | "\u{a0}"
   ideographic   | "\u{3000}"
+  braille       | "\u{2800}"
+  mixed         | "\u{2800} \u{2800}"
 }
 
 pub table Invisible | typed: Str {
