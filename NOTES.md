@@ -90,8 +90,8 @@
 - In a heading, the letters and digits of any script count, so `gift備考` is ignored and `gift (€)`
   refuses the file. The error is about the first heading that's nearly right.
 - Two names are the same if they differ only in the spacing around their words, in invisible
-  characters, or in how an accent was typed. A name with nothing visible is blank. Case matters, so
-  "Lamp" and "lamp" are two returns.
+  characters, or in how an accent was typed. A blank Braille cell, U+2800, counts as a space. A name
+  with nothing visible is blank. Case matters, so "Lamp" and "lamp" are two returns.
 - The direction marks U+200E, U+200F and U+061C are invisible characters like any other. A name with
   one of U+202A to U+202E or U+2066 to U+2069 isn't printable.
 - `--follow` takes any spelling of a name that a file could have, for a made-up return too. One that

@@ -29,6 +29,9 @@ Return is csv.Csv
 // A file has all of these or none.
 const credit_columns: [Str] = ["gift", "takes_credit", "credit_limit"]
 
+// It looks like a space, though Unicode counts it as a symbol.
+const blank_braille_cell = "\u{2800}"
+
 fn is_name(text: Str) -> Bool {
   not as_seen(text).is_empty() and text.chars.all(is_printable)
 }
@@ -46,7 +49,7 @@ fn as_seen(name: Str) -> Text {
     if not unicode.is_default_ignorable(char) { visible.push_char(char) }
   }
 
-  unicode.nfc(unicode.words(visible).join(" "))
+  unicode.nfc(unicode.words(visible.replace(blank_braille_cell, " ")).join(" "))
 }
 
 // The position of the return that a row with this name would list again.
