@@ -1,11 +1,7 @@
 # Notes
 
 ## Open questions
-- Should a cancellation stop a refund that's on its way? The ticket undoes "the step that's under
-  way" if the shopper hasn't been refunded, but the coordinator can't know that once it has sent
-  "refund" or "issue". Rules 3, 4, 5 and 9 come first, so it waits for the answer, and a shopper who
-  cancels just before the money moves may still be refunded. After "issue" they always are, even if
-  that message was lost, since the credit node has no question that voids one.
+None.
 
 ## Rules that must always hold
 1. A refunded shopper gets exactly the amount, once, in card money and credit together. The gift
@@ -27,7 +23,8 @@
 12. A run in which nobody cancels prints just what it would without the `cancel_after` column.
 13. A known column is never ignored because of its heading's case, spacing or punctuation.
 14. A file that's accepted has one return for each line after its headings that isn't a blank row.
-15. `--follow` and the check for a return listed twice always agree on whether two names are the same.
+15. `--follow` and the check for a return listed twice always agree on whether two names are the
+    same.
 
 ## Other rules
 - A damaged item is refunded in full. It's neither shelved nor held, whatever `shelf_full` says.
@@ -59,8 +56,9 @@
 - A cancellation while the card's refund is uncertain is saved, and sends nothing. If that attempt
   paid, any gift part is issued and the return ends refunded. If it was voided or declined, even for
   the third time, the return ends "undone: cancelled", with no retry and no offer of credit.
-- A cancellation changes nothing once the coordinator is issuing credit or undoing the return. The
-  trace still says "shopper cancels". Once the return has settled, the shopper doesn't try.
+- A cancellation changes nothing once the coordinator has decided to issue credit, even if "issue"
+  is lost, or is undoing the return. The trace still says "shopper cancels". Once the return has
+  settled, the shopper doesn't try.
 - A shopper's first try at cancelling comes before the return's messages and timeouts at that tick.
   One who finds the coordinator down tries every 50 ticks, and the return may go on, or settle,
   between its restart and the next try. Made-up returns aren't cancelled.

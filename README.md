@@ -44,8 +44,12 @@ file, even in an ignored column, and the error gives the line on which that row 
 two ditto marks (`"`) from swallowing a return, but a real note of two lines is refused too. Quoted
 commas and quotes work, and so do rows that end in CRLF.
 
+The last row needs no line ending. Beware that a file that was cut inside its last cell may therefore
+be read as whole: a `credit_limit` of 100.00 that's cut after `10` is read as 10.00.
+
 The exit code is 0 if every rule held, 1 if one was broken, 2 for a mistake in the options or the
-file, and 3 if output was lost. A closed pipe, as after `| head`, ends it quietly with 141.
+file, 3 if output was lost, and 102 if memory ran out. A closed pipe, as after `| head`, ends it
+quietly with 141.
 
 ## How it works
 
