@@ -178,4 +178,7 @@ The rest is only tested:
   printed and counted as "item held" just if it was refunded with its item in the back room.
 - The two totals of money are exact, even for the largest amounts.
 - Reading the file, which includes refusing a return that's listed twice, and all that's printed.
+- A file that's accepted has a return for each line after its headings that isn't a blank row, and no
+  known column is ignored for its heading's case, spacing or punctuation.
+- `--follow` finds a return by just the spellings that would count as listing it twice.
 - A run's time grows about in step with its events.
