@@ -1,12 +1,14 @@
 // These tests run the real main on a simulated machine.
 import server/scenarios { run_command, write_file }
+import ./command/helpers {
+  all_well, expect_output, expect_refusal, output_for, total, totals_for_two,
+}
+import ./samples {
+  cancel_header, credit_header, example, full_header, lamp, mixed_rows, plain_header,
+}
 import ./typing { Typing }
 
-const all_well = "\nEvery return settled, and no rule was broken.\n"
-
-const example: [u8] = embed "../examples/returns.csv"
-
-fn with_tool(scene: fn()) { scenarios.run(main, autostart: false, scene) }
+pub fn with_tool(scene: fn()) { scenarios.run(main, autostart: false, scene) }
 
 test "a run lists each return's ending, and repeats exactly" with scenarios {
   with_tool(() => {
@@ -55,11 +57,6 @@ test "a trace only adds lines, and following a return picks some of them" with s
     expect run_command("--returns 2 --follow r2").stdout.lines()
       == traced.lines().filter(line => not line.contains("  r1  "))
   })
-}
-
-fn total(output: Str, label: Str) -> Int {
-  line = output.lines().first_where(line => line.ends_with("  {label}")) else panic("no count")
-  line.trim().cut(' ').0.replace(",", "").to_int() else panic("the line starts with a number")
 }
 
 test "each fault option causes its own fault, and no other" with scenarios {
@@ -116,26 +113,12 @@ test "the example file's returns end the same way under any seed" with scenarios
   })
 }
 
-const plain_header = "name,amount,condition,shelf_full,declines"
-const credit_header = "{plain_header},gift,takes_credit,credit_limit"
-const cancel_header = "{plain_header},cancel_after"
-
-// Runs the command on a file of these rows, and returns what it printed.
-fn output_for(rows: [Str], arguments: Str, header: Str = plain_header) -> Text {
-  write_file("returns.csv", "{header}\n{rows.join("\n")}\n")
-  ran = run_command("returns.csv {arguments}")
-  expect ran.exit_code == 0 and ran.stdout.ends_with(all_well)
-  ran.stdout
-}
-
-const lamp = "lamp,25.00,fit,false,0"
-
 // Under seed 69 attempt 2 pays and is confirmed, and then a question about attempt 1 turns up.
 // Under seed 97 the question is about the attempt that paid.
 test "an old question isn't counted as a doubtful payment" with scenarios {
   (seed, expected) = each((69, 0), (97, 1))
   with_tool(() => {
-    output = output_for([lamp], "--seed {seed} --crashes 0")
+    output = output_for(plain_header, [lamp], "--seed {seed} --crashes 0")
     expect total(output, "refunds asked about that had been paid") == expected
   })
 }
@@ -152,7 +135,7 @@ test "only a fit item that's refunded with the shelf full ends as held" with sce
   }
 
   with_tool(() => {
-    output = output_for(["rug,9.00,{condition},{shelf_full},{declines}"], "--trace")
+    output = output_for(plain_header, ["rug,9.00,{condition},{shelf_full},{declines}"], "--trace")
     expect output.count("SETTLED, {ending}\n") == 1 and output.count("  {ending}\n") == 1
     expect total(output, "returns refunded") == if declines < 3 { 1 } else { 0 }
     expect total(output, "of those, with the item held in the back room")
@@ -174,7 +157,7 @@ test "an ending says what was given as credit, or that credit was refused" with 
     ("false,3,20.00,true,44.99", "undone: credit refused"),
   )
   with_tool(() => {
-    output = output_for(["radio,45.00,fit,{cells}"], "--trace", credit_header)
+    output = output_for(credit_header, ["radio,45.00,fit,{cells}"], "--trace")
     expect output.count("SETTLED, {ending}\n") == 1 and output.count("  {ending}\n") == 1
     expect total(output, "returns refunded") == Int(ending.starts_with("refunded"))
     expect total(output, "of those, with the item held in the back room")
@@ -193,7 +176,7 @@ test "the totals of money are exact for the largest amounts, over many runs" wit
     "undone,{most},fit,false,3,0.01,false,{most}",
   ]
   with_tool(() => {
-    output = output_for([rows.join("\n")], "--runs 11", credit_header)
+    output = output_for(credit_header, [rows.join("\n")], "--runs 11")
     expect output.contains("\n2,029,141,848,108,050,677.43  paid to cards\n")
     expect output.contains("\n2,029,141,848,108,050,677.65  issued as store credit\n")
   })
@@ -204,7 +187,8 @@ test "columns that give nobody credit change no tick or message, whatever the li
   arguments = "--seed {each(1..=5)} --trace"
   rows = mixed_rows.map(row => "{row},0.00,false,500.00").join("\n")
   with_tool(() => {
-    expect output_for([rows], arguments, credit_header) == output_for(mixed_rows, arguments)
+    expect output_for(credit_header, [rows], arguments)
+      == output_for(plain_header, mixed_rows, arguments)
   })
 }
 
@@ -217,19 +201,10 @@ test "with a file, --returns is ignored" with scenarios {
 
 test "a mistake in the file exits with 2, and says where it is" with scenarios {
   with_tool(() => {
-    write_file("bad.csv", "name,amount,condition,shelf_full,declines\nlamp,0,fit,false,0\n")
+    write_file("bad.csv", "{plain_header}\nlamp,0,fit,false,0\n")
     ran = run_command("bad.csv")
     expect ran.exit_code == 2 and ran.stdout == ""
     expect ran.stderr.contains("line 2") and ran.stderr.contains("amount")
-  })
-}
-
-fn expect_refusal(file: Str, error_start: Str) {
-  with_tool(() => {
-    write_file("returns.csv", file)
-    ran = run_command("returns.csv")
-    expect ran.exit_code == 2 and ran.stdout == ""
-    expect ran.stderr.starts_with("refund-saga: {error_start}")
   })
 }
 
@@ -287,8 +262,8 @@ test "a shopper who doesn't cancel, or would after it's settled, changes nothing
   cell = each("", "3000", "4294967295")
   rows = mixed_rows.map(row => "{row},{cell}")
   with_tool(() => {
-    expect output_for(rows.map(row => row[..]), arguments, cancel_header)
-      == output_for(mixed_rows, arguments)
+    expect output_for(cancel_header, rows.map(row => row[..]), arguments)
+      == output_for(plain_header, mixed_rows, arguments)
   })
 }
 
@@ -355,20 +330,9 @@ test "the seed after the last can be run alone, to repeat a broken rule" with sc
   })
 }
 
-const mixed_rows: [Str] = [
-  lamp,
-  "teapot,18.50,damaged,true,0",
-  "sofa,640.00,fit,true,0",
-  "chair,75.25,fit,true,2",
-  "desk,120.00,fit,true,3",
-]
-
-fn expect_output(rows: [Str], arguments: Str, expected: Str) {
-  with_tool(() => { expect output_for(rows, arguments) == expected + all_well })
-}
-
 test "a full shelf holds the item, and the refund goes ahead" with scenarios {
   expect_output(
+    plain_header,
     ["sofa,640.00,fit,true,0"],
     "--faults-stop 0 --trace",
     """
@@ -413,6 +377,7 @@ test "a full shelf holds the item, and the refund goes ahead" with scenarios {
 
 test "held items are told apart in the table and the totals" with scenarios {
   expect_output(
+    plain_header,
     mixed_rows,
     "",
     """
@@ -445,6 +410,7 @@ test "held items are told apart in the table and the totals" with scenarios {
 
 test "a late \"restock\" doesn't shelve a held item" with scenarios {
   expect_output(
+    plain_header,
     ["sofa,640.00,fit,true,0"],
     "--seed 48 --crashes 0 --trace",
     """
@@ -494,6 +460,7 @@ test "a late \"restock\" doesn't shelve a held item" with scenarios {
 
 test "a held item leaves the back room before it's sent back" with scenarios {
   expect_output(
+    plain_header,
     ["desk,120.00,fit,true,3"],
     "--seed 20 --crashes 0 --trace",
     """
@@ -565,6 +532,7 @@ test "a held item leaves the back room before it's sent back" with scenarios {
 
 test "a question about a voided attempt is answered, and isn't counted" with scenarios {
   expect_output(
+    plain_header,
     [lamp],
     "--seed 69 --crashes 0 --trace",
     """
@@ -621,6 +589,7 @@ test "a question about a voided attempt is answered, and isn't counted" with sce
 
 test "a question about the attempt that paid is counted" with scenarios {
   expect_output(
+    plain_header,
     [lamp],
     "--seed 97 --crashes 0",
     """
@@ -649,6 +618,7 @@ test "a question about the attempt that paid is counted" with scenarios {
 
 test "the totals of many runs count held items and doubtful payments" with scenarios {
   expect_output(
+    plain_header,
     mixed_rows,
     "--runs 200",
     """
@@ -672,14 +642,9 @@ test "the totals of many runs count held items and doubtful payments" with scena
   )
 }
 
-fn expect_credit_output(rows: [Str], arguments: Str, expected: Str) {
-  with_tool(() => {
-    expect output_for(rows, arguments, credit_header) == expected + all_well
-  })
-}
-
 test "a gift part is issued as credit once the card has paid the rest" with scenarios {
-  expect_credit_output(
+  expect_output(
+    credit_header,
     ["boots,89.99,fit,false,0,20.00,false,500.00"],
     "--faults-stop 0 --trace",
     """
@@ -731,7 +696,8 @@ test "a gift part is issued as credit once the card has paid the rest" with scen
 }
 
 test "a dead card's refund goes to credit if the shopper takes it" with scenarios {
-  expect_credit_output(
+  expect_output(
+    credit_header,
     ["sofa,640.00,fit,true,3,0.00,true,640.00"],
     "--faults-stop 0 --trace",
     """
@@ -791,7 +757,8 @@ test "a dead card's refund goes to credit if the shopper takes it" with scenario
 }
 
 test "a refusal of the whole amount frees the gift part, and undoes the return" with scenarios {
-  expect_credit_output(
+  expect_output(
+    credit_header,
     ["radio,45.00,fit,false,3,20.00,true,44.99"],
     "--faults-stop 0 --trace",
     """
@@ -863,7 +830,8 @@ test "a refusal of the whole amount frees the gift part, and undoes the return" 
 }
 
 test "credit is told apart in the table and the totals" with scenarios {
-  expect_credit_output(
+  expect_output(
+    credit_header,
     [
       "lamp,25.00,fit,false,0,0.00,true,500.00", "boots,89.99,fit,false,2,20.00,true,20.00",
       "scarf,30.00,fit,false,3,30.00,false,30.00", "sofa,1640.00,fit,true,3,0.00,true,1640.00",
@@ -905,7 +873,8 @@ test "credit is told apart in the table and the totals" with scenarios {
 }
 
 test "a late \"reserve\" holds nothing once the return is undone" with scenarios {
-  expect_credit_output(
+  expect_output(
+    credit_header,
     ["radio,45.00,fit,false,3,20.00,false,500.00"],
     "--seed 2882 --crashes 0 --trace",
     """
@@ -980,7 +949,8 @@ test "a late \"reserve\" holds nothing once the return is undone" with scenarios
 }
 
 test "late messages about the gift part don't confirm or lower the whole amount" with scenarios {
-  expect_credit_output(
+  expect_output(
+    credit_header,
     ["teapot,45.00,damaged,false,3,20.00,true,45.00"],
     "--seed 1828 --crashes 0 --trace",
     """
@@ -1074,15 +1044,9 @@ test "late messages about the gift part don't confirm or lower the whole amount"
   )
 }
 
-fn expect_cancel_output(header: Str, rows: [Str], arguments: Str, expected: Str) {
-  with_tool(() => {
-    expect output_for(rows, arguments, header) == expected + all_well
-  })
-}
-
 test "a cancellation during restocking takes the item off the shelf, and sends it back"
     with scenarios {
-  expect_cancel_output(
+  expect_output(
     cancel_header,
     ["lamp,25.00,fit,false,0,15"],
     "--faults-stop 0 --trace",
@@ -1132,7 +1096,7 @@ test "a cancellation during restocking takes the item off the shelf, and sends i
 }
 
 test "only the returns whose shoppers cancel are undone" with scenarios {
-  expect_cancel_output(
+  expect_output(
     cancel_header,
     ["lamp,25.00,fit,false,0,", "sofa,640.00,fit,true,0,14", "teapot,18.50,damaged,false,0,3"],
     "--faults-stop 0 --trace",
@@ -1209,8 +1173,8 @@ test "only the returns whose shoppers cancel are undone" with scenarios {
 }
 
 test "a cancellation comes before an answer at the same tick" with scenarios {
-  expect_cancel_output(
-    "{credit_header},cancel_after",
+  expect_output(
+    full_header,
     ["lamp,25.00,fit,false,0,10.00,true,500.00,10"],
     "--faults-stop 0 --trace",
     """
@@ -1251,7 +1215,7 @@ test "a cancellation comes before an answer at the same tick" with scenarios {
 }
 
 test "a cancellation changes no ending that's already decided" with scenarios {
-  expect_cancel_output(
+  expect_output(
     cancel_header,
     ["lamp,25.00,fit,false,0,23", "radio,45.00,fit,false,3,55"],
     "--faults-stop 0 --trace",
@@ -1328,7 +1292,7 @@ test "a cancellation changes no ending that's already decided" with scenarios {
 }
 
 test "a late \"inspect\" does nothing to a cancelled return" with scenarios {
-  expect_cancel_output(
+  expect_output(
     cancel_header,
     ["lamp,25.00,fit,false,0,30"],
     "--seed 677 --crashes 3 --faults-stop 300 --trace",
@@ -1372,7 +1336,7 @@ test "a late \"inspect\" does nothing to a cancelled return" with scenarios {
 }
 
 test "a shopper who finds the coordinator down cancels 50 ticks later" with scenarios {
-  expect_cancel_output(
+  expect_output(
     cancel_header,
     ["lamp,25.00,fit,false,0,30"],
     "--seed 1223 --crashes 3 --faults-stop 300 --trace",
@@ -1415,7 +1379,7 @@ test "a shopper who finds the coordinator down cancels 50 ticks later" with scen
 }
 
 test "a crash just after a cancellation doesn't forget it" with scenarios {
-  expect_cancel_output(
+  expect_output(
     cancel_header,
     ["lamp,25.00,fit,false,0,30"],
     "--seed 1090 --crashes 3 --faults-stop 300 --trace",
@@ -1457,32 +1421,10 @@ test "a crash just after a cancellation doesn't forget it" with scenarios {
   )
 }
 
-// The totals for two returns that come to 55.00, and are refunded with no faults.
-fn totals_for_two(messages: Int) -> Text {
-  """
-        2  returns refunded
-        0  of those, with the item held in the back room
-        0  returns undone
-    55.00  paid to cards
-     0.00  issued as store credit
-       {messages}  messages sent
-        0  messages lost
-        0  messages repeated
-        0  messages delayed
-        0  crashes
-        0  crashes between saving and sending
-        0  refunds asked about that had been paid
-        0  attempts asked about that hadn't arrived, and were voided
-        0  late or repeated refund requests refused
-        0  of those, refused after the return was undone
-    {all_well}
-    """
-}
-
 test "other columns, quoted commas and quotes, CRLF and no last line ending all work"
     with scenarios {
   rows = [
-    "name,amount,condition,shelf_full,declines,gift_note,Order ID",
+    "{plain_header},gift_note,Order ID",
     `lamp,25.00,fit,false,0,"12"" shade, torn",A1`,
     `rug,30.00,damaged,false,0,"""",A2`,
   ]
@@ -1526,7 +1468,7 @@ test "--follow finds a name that has a space after it, and not one in another ca
     """
   rows = ["lamp ,25.00,fit,false,0", "Lamp,30.00,fit,false,0"]
   with_tool(() => {
-    expect output_for(rows, "--faults-stop 0 --follow lamp") == expected
+    expect output_for(plain_header, rows, "--faults-stop 0 --follow lamp") == expected
   })
 }
 
@@ -1542,7 +1484,7 @@ test "--follow finds a return by just the names that would list it twice" (
     is_listed_twice = run_command("both.csv").stderr.contains("two returns are named")
     expect is_listed_twice == (asked.name == listed.name)
 
-    traced = output_for([rug, row], "--trace")
+    traced = output_for(plain_header, [rug, row], "--trace")
     followed = run_command("returns.csv --follow '{asked.typed()}'")
     if is_listed_twice {
       expect followed.exit_code == 0
@@ -1566,6 +1508,7 @@ test "--follow finds nothing by a name that a file couldn't have" with scenarios
 
 test "a pasted Hebrew or Arabic name may carry a direction mark" with scenarios {
   expect_output(
+    plain_header,
     [
       "\u{200f}\u{5de}\u{5e0}\u{5d5}\u{5e8}\u{5d4},25.00,fit,false,0",
       "rug\u{200e},30.00,fit,true,0",

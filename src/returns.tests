@@ -1,3 +1,4 @@
+import ./samples { cancel_header, plain_header }
 import ./typing { Typing }
 
 test "a full shelf and a declining card recover after they've been tried" {
@@ -17,7 +18,7 @@ test "made-up returns follow the seed, and have every kind of trouble" {
 }
 
 test "a file's rows are returns" {
-  expect parse("name,amount,condition,shelf_full,declines\nlamp,25.5,damaged,true,2\n")
+  expect parse("{plain_header}\nlamp,25.5,damaged,true,2\n")
     == [Return { name: "lamp", amount: 25.50, condition: :damaged, shelf_full: true, declines: 2 }]
 }
 
@@ -32,13 +33,11 @@ test "a row that makes no sense is refused" {
     "a\u{1b}b,1,fit,false,0",
     "lamp,1,fit,false,0\nlamp,2,fit,false,0",
   )
-  expect parse("name,amount,condition,shelf_full,declines\n{row}\n") fails _
+  expect parse("{plain_header}\n{row}\n") fails _
 }
 
 test "a return that's listed again with a space after its name is refused" {
-  expect parse(
-    "name,amount,condition,shelf_full,declines\nlamp,1,fit,false,0\nlamp ,1,fit,false,0"
-  ) fails _
+  expect parse("{plain_header}\nlamp,1,fit,false,0\nlamp ,1,fit,false,0") fails _
 }
 
 test "a file is read just if a reader can see each name and tell it from the others" (
@@ -47,7 +46,7 @@ test "a file is read just if a reader can see each name and tell it from the oth
 ) {
   typed = [first.typed(), "rug", second.typed()]
   rows = typed.map(name => "{name},1,fit,false,0\n").join("")
-  file = "name,amount,condition,shelf_full,declines\n{rows}"
+  file = "{plain_header}\n{rows}"
   if first.name == second.name or first.is_blank() or second.is_blank() {
     expect parse(file) fails _
   } else {
@@ -59,7 +58,7 @@ test "a name may hide any invisible character but an embedding, an override or a
   for code in u32(0)..=0x10ffff {
     char = Char.of(code) else continue
     if not unicode.is_default_ignorable(char) { continue }
-    file = "name,amount,condition,shelf_full,declines\nla{char}mp,1,fit,false,0\n"
+    file = "{plain_header}\nla{char}mp,1,fit,false,0\n"
     if char is '\u{202a}'..='\u{202e}' | '\u{2066}'..='\u{2069}' {
       expect refusal_of(file).contains("has to be printable")
     } else {
@@ -73,9 +72,8 @@ test "a name may hide any invisible character but an embedding, an override or a
 test "a Braille cell is a space just if it has no dots" {
   for dots in u32(0)..=255 {
     cell = Char.of(0x2800 + dots) else panic("every cell is a character")
-    header = "name,amount,condition,shelf_full,declines"
-    alone = "{header}\n{cell}{cell},1,fit,false,0\n"
-    inside = "{header}\nla{cell}mp,1,fit,false,0\nlamp,1,fit,false,0\n"
+    alone = "{plain_header}\n{cell}{cell},1,fit,false,0\n"
+    inside = "{plain_header}\nla{cell}mp,1,fit,false,0\nlamp,1,fit,false,0\n"
     beside_space = "{inside}la mp,1,fit,false,0\n"
     expect parse(inside).size == 2
     if dots == 0 {
@@ -90,7 +88,7 @@ test "a Braille cell is a space just if it has no dots" {
 test "the columns about credit are read in any order, up to the ends of their ranges" {
   (cells, gift, takes_credit, credit_limit): (Str, Credit, Bool, Credit) =
     each(("0,true,25", 25.00, true, 0.00), ("0.01,false,0", 0.00, false, 0.01))
-  header = "credit_limit,takes_credit,gift,name,amount,condition,shelf_full,declines"
+  header = "credit_limit,takes_credit,gift,{plain_header}"
   expect parse("{header}\n{cells},lamp,25,fit,false,0\n")
     == [Return { name: "lamp", amount: 25.00, gift, takes_credit, credit_limit }]
 }
@@ -98,15 +96,13 @@ test "the columns about credit are read in any order, up to the ends of their ra
 test "cancel_after is read with or without the columns about credit, up to the ends of its range" {
   (cell, cancel_after): (Str, Wait?) = each(("", none), ("1", 1), ("4294967295", 4_294_967_295))
   (columns, cells) = each(("", ""), (",gift,takes_credit,credit_limit", ",0,false,0"))
-  header = "name,amount,condition,shelf_full,declines,cancel_after{columns}"
-  expect parse("{header}\nlamp,25,fit,false,0,{cell}{cells}\n")
+  expect parse("{cancel_header}{columns}\nlamp,25,fit,false,0,{cell}{cells}\n")
     == [Return { name: "lamp", amount: 25.00, cancel_after }]
 }
 
 test "cancel_after takes a whole number as declines does" {
   cell = each(" 5", "+5", "05", "5.0")
-  header = "name,amount,condition,shelf_full,declines,cancel_after"
-  expect parse("{header}\nlamp,25,fit,false,{cell},{cell}\n")
+  expect parse("{cancel_header}\nlamp,25,fit,false,{cell},{cell}\n")
     == [Return { name: "lamp", amount: 25.00, declines: 5, cancel_after: 5 }]
 }
 
@@ -229,7 +225,7 @@ test "a file is read just if its cells are whole, with a return for each line th
   has_crlf: Bool,
   ends_last_row: Bool,
 ) {
-  var rows: List<Text> = ["name,amount,condition,shelf_full,declines,{heading.typed}"]
+  var rows: List<Text> = ["{plain_header},{heading.typed}"]
   var expected = List<Return>()
   for index, line in lines {
     match line {
