@@ -113,16 +113,6 @@ test "the example file's returns end the same way under any seed" with scenarios
   })
 }
 
-// Under seed 69 attempt 2 pays and is confirmed, and then a question about attempt 1 turns up.
-// Under seed 97 the question is about the attempt that paid.
-test "an old question isn't counted as a doubtful payment" with scenarios {
-  (seed, expected) = each((69, 0), (97, 1))
-  with_tool(() => {
-    output = output_for(plain_header, [lamp], "--seed {seed} --crashes 0")
-    expect total(output, "refunds asked about that had been paid") == expected
-  })
-}
-
 test "only a fit item that's refunded with the shelf full ends as held" with scenarios {
   (condition, shelf_full, declines) = (each("fit", "damaged"), each(true, false), each(0..=4))
   is_held = condition == "fit" and shelf_full and declines < 3
@@ -530,6 +520,7 @@ test "a held item leaves the back room before it's sent back" with scenarios {
   )
 }
 
+// Attempt 2 pays and is confirmed, and then a question about attempt 1 turns up.
 test "a question about a voided attempt is answered, and isn't counted" with scenarios {
   expect_output(
     plain_header,
