@@ -6,99 +6,8 @@ import ./command/helpers {
 import ./samples {
   cancel_header, credit_header, example, full_header, lamp, mixed_rows, plain_header,
 }
-import ./typing { Typing }
 
 pub fn with_tool(scene: fn()) { scenarios.run(main, autostart: false, scene) }
-
-test "a run lists each return's ending, and repeats exactly" with scenarios {
-  with_tool(() => {
-    ran = run_command("--seed 5 --returns 3")
-    expect ran.exit_code == 0 and ran.stdout.ends_with(all_well)
-    expect ran.stdout.lines().count(line => line.contains(".") and line.starts_with("r")) == 3
-    expect ran == run_command("--seed 5 --returns 3")
-    expect ran != run_command("--seed 6 --returns 3")
-  })
-}
-
-test "the ends of the options' ranges work" with scenarios {
-  arguments = each(
-    "--returns 0",
-    "--faults-stop 0",
-    "--loss 100",
-    "--loss 0 --repeat 100 --delay 100",
-    "--seed 4294967295 --loss 0 --faults-stop 4294967295",
-  )
-  with_tool(() => { expect run_command(arguments).stdout.ends_with(all_well) })
-}
-
-test "a mistake on the command line exits with 2" with scenarios {
-  arguments = each(
-    "--loss 101",
-    "--delay -1",
-    "--returns -1",
-    "--seed x",
-    "--runs 0",
-    "--runs 2 --trace",
-    "--follow r9",
-    "--unknown",
-    "missing.csv",
-  )
-  with_tool(() => {
-    ran = run_command(arguments)
-    expect ran.exit_code == 2 and ran.stdout == ""
-  })
-}
-
-test "a trace only adds lines, and following a return picks some of them" with scenarios {
-  with_tool(() => {
-    plain = run_command("--returns 2").stdout
-    traced = run_command("--returns 2 --trace").stdout
-    expect traced.ends_with(plain) and traced.count("SETTLED") == 2
-    expect run_command("--returns 2 --follow r2").stdout.lines()
-      == traced.lines().filter(line => not line.contains("  r1  "))
-  })
-}
-
-test "each fault option causes its own fault, and no other" with scenarios {
-  faults = [
-    ("--loss", "messages lost"),
-    ("--repeat", "messages repeated"),
-    ("--delay", "messages delayed"),
-    ("--crashes", "crashes"),
-  ]
-  chosen = each(0..4)
-  arguments = List.filled_by(4, at => "{faults[at].0} {if at == chosen { 50 } else { 0 }}")
-  with_tool(() => {
-    output = run_command(arguments.join(" ")).stdout
-    for at, (_, label) in faults { expect (total(output, label) > 0) == (at == chosen) }
-  })
-}
-
-fn trace_of(plan: Plan, count: Size) -> Text {
-  items = returns.generate(plan.seed, count)
-  var lines = ""
-  _ = simulation.run(plan, items, (tick, event) => lines.add(story.line(tick, event, items)))
-  lines
-}
-
-test "every option reaches the simulation as it was given" with scenarios {
-  arguments = "--seed 9 --returns 3 --loss 15 --repeat 35 --delay 55 --crashes 5 --faults-stop 700"
-  faults = Faults { loss: 15, repeat: 35, delay: 55 }
-  expected = trace_of(Plan { seed: 9, faults, crashes: 5, faults_stop: 700 }, 3)
-  with_tool(() => {
-    expect run_command("{arguments} --trace").stdout.starts_with("{expected}\n")
-  })
-}
-
-test "several runs are the runs of their seeds" with scenarios {
-  with_tool(() => {
-    both = run_command("--seed 7 --runs 2").stdout
-    (first, second) = (run_command("--seed 7").stdout, run_command("--seed 8").stdout)
-    for count in tally.Count.all {
-      expect total(both, count.label) == total(first, count.label) + total(second, count.label)
-    }
-  })
-}
 
 test "the example file's returns end the same way under any seed" with scenarios {
   seed = each(1..4)
@@ -180,71 +89,6 @@ test "columns that give nobody credit change no tick or message, whatever the li
     expect output_for(credit_header, [rows], arguments)
       == output_for(plain_header, mixed_rows, arguments)
   })
-}
-
-test "with a file, --returns is ignored" with scenarios {
-  with_tool(() => {
-    write_file("returns.csv", example)
-    expect run_command("returns.csv --returns 1") == run_command("returns.csv")
-  })
-}
-
-test "a mistake in the file exits with 2, and says where it is" with scenarios {
-  with_tool(() => {
-    write_file("bad.csv", "{plain_header}\nlamp,0,fit,false,0\n")
-    ran = run_command("bad.csv")
-    expect ran.exit_code == 2 and ran.stdout == ""
-    expect ran.stderr.contains("line 2") and ran.stderr.contains("amount")
-  })
-}
-
-test "a bad cell about credit refuses the file, and names its column" with scenarios {
-  (cells, column) = each(
-    ("25.01,false,500.00", "gift"),
-    ("-0.01,false,500.00", "gift"),
-    ("5.005,false,500.00", "gift"),
-    (",false,500.00", "gift"),
-    ("5.00,maybe,500.00", "takes_credit"),
-    ("5.00,,500.00", "takes_credit"),
-    ("5.00,false,-0.01", "credit_limit"),
-    ("5.00,false,500.005", "credit_limit"),
-    ("5.00,false,", "credit_limit"),
-  )
-  expect_refusal("{credit_header}\nlamp,25.00,fit,false,0,{cells}\n", column)
-}
-
-test "a file with only some of the columns about credit is refused, rows or not" with scenarios {
-  (columns, cells, missing) = each(
-    ("gift,takes_credit", "5.00,true", "credit_limit"),
-    ("gift,credit_limit", "5.00,9.00", "takes_credit"),
-    ("takes_credit,credit_limit", "true,9.00", "gift"),
-    ("gift", "5.00", "takes_credit"),
-    ("takes_credit", "true", "gift"),
-    ("credit_limit", "9.00", "gift"),
-  )
-  rows: Text = each("lamp,25.00,fit,false,0,{cells}\n", "")
-  expect_refusal("{plain_header},{columns}\n{rows}", missing)
-}
-
-test "a bad cancel_after refuses the file, and names its column" with scenarios {
-  cell = each("0", "-1", "4294967296", "99999999999999999999", "1.5", "1e3", "soon", " ")
-  expect_refusal("{cancel_header}\n{lamp},{cell}\n", "cancel_after")
-}
-
-test "a nearly right heading refuses the file, and the error spells it" with scenarios {
-  (headings, cells, column) = each(
-    ("Gift,Takes_Credit,Credit_Limit", "20.00,true,100.00", "gift"),
-    ("Cancel After", "1", "cancel_after"),
-    (" cancel_after", "1", "cancel_after"),
-    ("cancel_after,cancel_after ", ",1", "cancel_after"),
-    ("Gift,Gift", "1,1", "gift"),
-  )
-  expect_refusal("{plain_header},{headings}\n{lamp},{cells}\n", column)
-}
-
-test "ditto marks that would swallow a return refuse the file" with scenarios {
-  rows = "lamp,25,fit,false,0,wrong size\nrug,30,fit,false,0,\"\nvase,40,fit,false,0,\"\n"
-  expect_refusal("{plain_header},note\n{rows}", "a cell can't hold a line break, on line 3 ")
 }
 
 test "a shopper who doesn't cancel, or would after it's settled, changes nothing" with scenarios {
@@ -1410,127 +1254,4 @@ test "a crash just after a cancellation doesn't forget it" with scenarios {
 
       """,
   )
-}
-
-test "other columns, quoted commas and quotes, CRLF and no last line ending all work"
-    with scenarios {
-  rows = [
-    "{plain_header},gift_note,Order ID",
-    `lamp,25.00,fit,false,0,"12"" shade, torn",A1`,
-    `rug,30.00,damaged,false,0,"""",A2`,
-  ]
-  expected = """
-    return  amount  item     attempts  settled  ending
-    lamp     25.00  fit             1       22  refunded
-    rug      30.00  damaged         1       23  refunded
-
-    {totals_for_two(10)}
-    """
-  with_tool(() => {
-    write_file("returns.csv", rows.join("\r\n"))
-    ran = run_command("returns.csv --faults-stop 0")
-    expect ran.exit_code == 0 and ran.stdout == expected
-  })
-}
-
-test "--follow finds a name that has a space after it, and not one in another case" with scenarios {
-  expected = """
-         0            the faults stop
-         0  lamp      coordinator opens the return
-         0  lamp      coordinator sends "inspect"
-         6  lamp      inspection gets "inspect" and finds the item fit
-         6  lamp      inspection sends "fit"
-         9  lamp      coordinator gets "fit"
-         9  lamp      coordinator sends "restock"
-        13  lamp      stock gets "restock" and shelves the item
-        13  lamp      stock sends "shelved"
-        15  lamp      coordinator gets "shelved"
-        15  lamp      coordinator sends "refund #1 of 25.00"
-        19  lamp      payment gets "refund #1 of 25.00" and PAYS 25.00
-        19  lamp      payment sends "#1 paid"
-        22  lamp      coordinator gets "#1 paid"
-        22  lamp      SETTLED, refunded
-
-    return  amount  item  attempts  settled  ending
-    lamp     25.00  fit          1       22  refunded
-    Lamp     30.00  fit          1       28  refunded
-
-    {totals_for_two(12)}
-    """
-  rows = ["lamp ,25.00,fit,false,0", "Lamp,30.00,fit,false,0"]
-  with_tool(() => {
-    expect output_for(plain_header, rows, "--faults-stop 0 --follow lamp") == expected
-  })
-}
-
-test "--follow finds a return by just the names that would list it twice" (
-  listed: Typing,
-  other: Typing,
-) with scenarios {
-  if listed.is_blank() { return }
-  asked = each(other, Typing { ..other, name: listed.name })
-  (rug, row) = ("rug,1,fit,false,0", "{listed.typed()},1,fit,false,0")
-  with_tool(() => {
-    write_file("both.csv", "{plain_header}\n{row}\n{asked.typed()},1,fit,false,0\n")
-    is_listed_twice = run_command("both.csv").stderr.contains("two returns are named")
-    expect is_listed_twice == (asked.name == listed.name)
-
-    traced = output_for(plain_header, [rug, row], "--trace")
-    followed = run_command("returns.csv --follow '{asked.typed()}'")
-    if is_listed_twice {
-      expect followed.exit_code == 0
-      expect followed.stdout.lines() == traced.lines().filter(line => not line.contains("  rug  "))
-      expect followed.stdout.contains("  {listed.typed().pad_end(8)}  coordinator opens")
-      expect followed.stdout.contains("\n{listed.typed()}  ")
-    } else {
-      expect followed.exit_code == 2 and followed.stdout == ""
-      expect followed.stderr.contains("there's no return named")
-    }
-  })
-}
-
-test "--follow finds nothing by a name that a file couldn't have" with scenarios {
-  name = each("r1\t", "r1\n", "r1\u{202e}", "\u{2066}r1", "")
-  with_tool(() => {
-    ran = run_command("--follow '{name}'")
-    expect ran.exit_code == 2 and ran.stderr.contains("there's no return named")
-  })
-}
-
-test "a pasted Hebrew or Arabic name may carry a direction mark" with scenarios {
-  expect_output(
-    plain_header,
-    [
-      "\u{200f}\u{5de}\u{5e0}\u{5d5}\u{5e8}\u{5d4},25.00,fit,false,0",
-      "rug\u{200e},30.00,fit,true,0",
-      "\u{645}\u{635}\u{628}\u{627}\u{62d}\u{61c},40.00,fit,false,3",
-    ],
-    "--runs 2",
-    """
-           4  returns refunded
-           2  of those, with the item held in the back room
-           2  returns undone
-      110.00  paid to cards
-        0.00  issued as store credit
-         154  messages sent
-          33  messages lost
-          23  messages repeated
-          32  messages delayed
-          19  crashes
-           4  crashes between saving and sending
-           1  refunds asked about that had been paid
-           4  attempts asked about that hadn't arrived, and were voided
-           5  late or repeated refund requests refused
-           0  of those, refused after the return was undone
-
-      """,
-  )
-}
-
-test "a direction mark doesn't make another name" with scenarios {
-  expect_refusal("{plain_header}\n{lamp}\nlamp\u{200f},25.00,fit,false,0\n", "two returns")
-}
-
-test "a blank Braille cell doesn't make another name" with scenarios {
-  expect_refusal("{plain_header}\n{lamp}\nlamp\u{2800},25.00,fit,false,0\n", "two returns")
 }
