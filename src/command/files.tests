@@ -2,7 +2,7 @@
 import server/scenarios { run_command, write_file }
 import ../main { with_tool }
 import ../samples { cancel_header, credit_header, lamp, plain_header }
-import ./helpers { expect_refusal, totals_for_two }
+import ./helpers { expect_output, expect_refusal, totals_for_two }
 
 test "other columns, quoted commas and quotes, CRLF and no last line ending all work"
     with scenarios {
@@ -80,5 +80,40 @@ test "a nearly right heading refuses the file, and the error spells it" with sce
 
 test "ditto marks that would swallow a return refuse the file" with scenarios {
   rows = "lamp,25,fit,false,0,wrong size\nrug,30,fit,false,0,\"\nvase,40,fit,false,0,\"\n"
+  expect_refusal("{plain_header},note\n{rows}", "a cell can't hold a line break, on line 3 ")
+}
+
+test "columns in any order, blank rows and other ways to write a number all work" with scenarios {
+  expect_output(
+    "declines,shelf_full,condition,amount,name",
+    ["+2,false,fit,25,lamp", "", ",,,,", "1.0,true,damaged,30.5,rug"],
+    "--returns 1 --loss 100",
+    """
+      return  amount  item     attempts  settled  ending
+      lamp     25.00  fit             3     2080  refunded
+      rug      30.50  damaged         2     2070  refunded
+
+          2  returns refunded
+          0  of those, with the item held in the back room
+          0  returns undone
+      55.50  paid to cards
+       0.00  issued as store credit
+         48  messages sent
+         32  messages lost
+          0  messages repeated
+          0  messages delayed
+          6  crashes
+          1  crashes between saving and sending
+          0  refunds asked about that had been paid
+          0  attempts asked about that hadn't arrived, and were voided
+          0  late or repeated refund requests refused
+          0  of those, refused after the return was undone
+
+      """,
+  )
+}
+
+test "a line break is reported before a bad cell in an earlier row" with scenarios {
+  rows = "lamp,0,fit,false,0,\nrug,30,fit,false,0,\"torn\nstained\"\n"
   expect_refusal("{plain_header},note\n{rows}", "a cell can't hold a line break, on line 3 ")
 }

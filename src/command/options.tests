@@ -3,11 +3,11 @@ import server/scenarios { run_command, write_file }
 import ../main { with_tool }
 import ../network { Faults }
 import ../returns
-import ../samples { example }
+import ../samples { example, plain_header }
 import ../simulation { Plan }
 import ../story
 import ../tally
-import ./helpers { all_well, total }
+import ./helpers { all_well, expect_output, total }
 
 test "a run lists each return's ending, and repeats exactly" with scenarios {
   with_tool(() => {
@@ -104,4 +104,30 @@ test "with a file, --returns is ignored" with scenarios {
     write_file("returns.csv", example)
     expect run_command("returns.csv --returns 1") == run_command("returns.csv")
   })
+}
+
+test "the runs go on past the last seed" with scenarios {
+  expect_output(
+    plain_header,
+    ["lamp,25.00,fit,false,0", "radio,45.00,fit,false,3"],
+    "--seed 4294967295 --runs 2",
+    """
+          2  returns refunded
+          0  of those, with the item held in the back room
+          2  returns undone
+      50.00  paid to cards
+       0.00  issued as store credit
+        113  messages sent
+         18  messages lost
+         17  messages repeated
+         17  messages delayed
+         16  crashes
+          4  crashes between saving and sending
+          0  refunds asked about that had been paid
+          4  attempts asked about that hadn't arrived, and were voided
+          4  late or repeated refund requests refused
+          0  of those, refused after the return was undone
+
+      """,
+  )
 }
