@@ -1,12 +1,8 @@
 // What the command does about a broken rule, which takes a forged run. Its other tests are in
 // src/command.
 import server/scenarios { run_command, write_file }
-import ./command/helpers {
-  all_well, expect_output, expect_refusal, output_for, total, totals_for_two,
-}
-import ./samples {
-  cancel_header, credit_header, example, full_header, lamp, mixed_rows, plain_header,
-}
+import ./command/helpers { all_well }
+import ./samples { example }
 
 // Runs the real main on a simulated machine. Only this file can name main, so the others call this.
 pub fn with_tool(scene: fn()) { scenarios.run(main, autostart: false, scene) }
