@@ -53,7 +53,7 @@ pub fn Conduct.observe(edit self, step: Step) {
     :cancelled => @cancellation = :heard
     :sent(message, _) | :unsent(message) if @cancellation == :heard and starts_step(message) =>
       @cancellation = :forgotten
-    :settled(_, _, _, _) => @settled_with_reservation = @has_reservation
+    :settled(_) => @settled_with_reservation = @has_reservation
     else => {}
   }
 }
@@ -80,7 +80,7 @@ fn Certainty.after(self, step: Step) -> Certainty {
       if request != :to_credit(asked) => :acted_in_doubt
     // A reservation isn't a refund, so a cancellation frees it without waiting for the answer.
     (:awaiting(:reserve(_)), :cancelled) => :awaiting(:unreserve)
-    (:in_doubt(_) | :awaiting(_), :settled(_, _, _, _)) => :acted_in_doubt
+    (:in_doubt(_) | :awaiting(_), :settled(_)) => :acted_in_doubt
     (:in_doubt(attempt), :delivered(:reply(:from_payment(status)), _))
       if status.attempt == attempt => :sure
     (:awaiting(asked), :delivered(:reply(:from_credit(status)), _)) if answers(status, asked) =>
@@ -131,15 +131,15 @@ pub fn violations(
     :left_reserved => conduct.settled_with_reservation
       or (conduct.has_reservation and record.settled_at is not none)
     :acted_in_doubt => conduct.certainty == :acted_in_doubt
-    :cancelled_unasked => record.is_cancelled and conduct.cancellation == :unheard
+    :cancelled_unasked => record.ending?.is_cancelled == true and conduct.cancellation == :unheard
     :forgot_cancellation => conduct.cancellation == :forgotten
-    :half_done => match record.stage {
+    :half_done => match record.ending?.stage {
       some(:refunded) => not is_paid_up or (item.condition == :fit and times.taken_in() == 0)
       some(:undone) =>
         times.sent_back != 1 or times.restocked != times.unstocked or times.held != times.released
       else => false
     }
-    :unsettled => record.stage is not some(:refunded | :undone)
+    :unsettled => record.ending?.stage is not some(:refunded | :undone)
       or not (record.settled_at is some(tick) and tick <= deadline)
   })
 }

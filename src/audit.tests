@@ -1,4 +1,5 @@
 // The nodes never break a rule, so these records are forged.
+import ./cluster { Ending }
 import ./coordinator { Stage }
 import ./messages { Message }
 import ./payment { Money }
@@ -13,7 +14,7 @@ const sent_back = Action.by_inspection(:sent_item_back)
 const undone = Stage.undone
 
 fn audit(item: Return, stage: Stage, actions: [Action]) -> List<Violation> {
-  violations(item, Record { stage, settled_at: 100, actions }, Conduct(), 1_000)
+  violations(item, Record { ending: Ending { stage }, settled_at: 100, actions }, Conduct(), 1_000)
 }
 
 test "sound endings pass" {
@@ -55,7 +56,12 @@ test "a payment beside either compensation is caught, and so is sending an item 
 }
 
 test "a return has 500 ticks to settle after the faults stop" {
-  record = Record { stage: :refunded, settled_at: 1_500, actions: [restocked, paid] }
+  record = Record {
+    ending: Ending { stage: :refunded },
+    settled_at: 1_500,
+    actions: [restocked, paid],
+  }
+
   expect violations(lamp, record, Conduct(), 1_000) == []
   expect violations(lamp, record, Conduct(), 999) == [:unsettled]
   expect violations(lamp, Record {}, Conduct(), 1_000) == [:unsettled]
@@ -76,7 +82,12 @@ fn declined(attempt: Int) -> Message {
 fn audit_steps(steps: [Step]) -> List<Violation> {
   var conduct = Conduct()
   for step in steps { conduct.observe(step) }
-  record = Record { stage: :refunded, settled_at: 100, actions: [restocked, paid] }
+  record = Record {
+    ending: Ending { stage: :refunded },
+    settled_at: 100,
+    actions: [restocked, paid],
+  }
+
   violations(lamp, record, conduct, 1_000)
 }
 
@@ -91,8 +102,8 @@ fn moves() -> List<Step> {
     :sent(:request(:to_credit(:reserve(25.00))), [5]),
     :unsent(:request(:to_credit(:issue(25.00)))),
     :sent(:request(:to_credit(:unreserve)), []),
-    :settled(:refunded, :shelved, :no_credit, is_cancelled: false),
-    :settled(undone, :withdrawn, :no_credit, is_cancelled: false),
+    :settled(Ending { stage: :refunded, stock: :shelved }),
+    :settled(Ending { stage: undone, stock: :withdrawn }),
   ]
 }
 
@@ -172,7 +183,7 @@ test "credit over the limit is caught" {
 
 test "a return that may use credit has 560 ticks to settle" {
   item = each(Return { ..radio, gift: 0.00 }, Return { ..radio, takes_credit: false })
-  record = Record { stage: undone, settled_at: 1_560, actions: [sent_back] }
+  record = Record { ending: Ending { stage: undone }, settled_at: 1_560, actions: [sent_back] }
   expect violations(item, record, Conduct(), 1_000) == []
   expect violations(item, record, Conduct(), 999) == [:unsettled]
 }
@@ -188,7 +199,7 @@ test "credit that's reserved as a return settles is caught, and so is any that's
     Step.delivered(to_credit(:unreserve), freed),
     :delivered(to_credit(:issue(20.00)), issued(20.00)),
   )
-  settles = Step.settled(:refunded, :shelved, :no_credit, is_cancelled: false)
+  settles = Step.settled(Ending { stage: :refunded, stock: :shelved })
   expect audit_steps([reserves, ends, settles]) == []
   expect audit_steps([refuses, settles]) == []
   expect audit_steps([reserves, refuses, settles]) == [:left_reserved]
@@ -210,7 +221,12 @@ test "the coordinator may only repeat a credit request until it's answered" {
 }
 
 test "a return may end cancelled only if its shopper cancelled, and has the item back" {
-  record = Record { stage: undone, is_cancelled: true, settled_at: 100, actions: [sent_back] }
+  record = Record {
+    ending: Ending { stage: undone, is_cancelled: true },
+    settled_at: 100,
+    actions: [sent_back],
+  }
+
   var conduct = Conduct()
   expect violations(lamp, record, conduct, 1_000) == [:cancelled_unasked]
   conduct.observe(:cancelled)

@@ -5,7 +5,7 @@
 // or never, and may time the coordinator out or cancel at any time. That covers crashes too: one
 // before a node saves is a message that's never delivered, one after it saves is an answer that's
 // never delivered, and a restart is a timeout.
-import ./coordinator { Saga }
+import ./coordinator { Saga, Stage }
 import ./credit
 import ./inspection
 import ./messages { Message, Reply, Request }
@@ -34,6 +34,14 @@ pub type Action =
 
 // What a node did about one message, and what it sent next.
 pub data Turn { action: Action?, sent: MessageId? }
+
+// How a return ended. If its run was cut off before it settled, this is how far it had got.
+pub data Ending {
+  stage: Stage,
+  stock: stock.Status = :unseen,
+  credit: credit.Outcome = :no_credit,
+  is_cancelled: Bool = false,  // A refund that was under way may still have paid.
+}
 
 pub type Cluster {
   pub readonly saga: Saga,
@@ -240,8 +248,17 @@ pub fn Cluster.new(amount: Money, gift: Money = 0, takes_credit: Bool = false) -
   Cluster { saga: Saga(amount, gift, takes_credit) }
 }
 
+pub fn Cluster.ending(self) -> Ending {
+  Ending {
+    stage: @saga.stage,
+    stock: @stock,
+    credit: @credit_outcome(),
+    is_cancelled: @saga.is_cancelled,
+  }
+}
+
 // The credit node's record forgets a refusal once it has freed the gift part, but the saga doesn't.
-pub fn Cluster.credit_outcome(self) -> credit.Outcome {
+fn Cluster.credit_outcome(self) -> credit.Outcome {
   claim (if result is :as_credit(amount) { amount.units } else { 0 }) == cents_as_credit(@actions)
   claim (result is :as_credit(_)) == (issues(@actions) == 1)
   claim if @saga.stage == :undone and not @saga.is_cancelled {

@@ -1,10 +1,7 @@
 // What a simulation reports as it runs.
-import ./cluster { Action }
-import ./coordinator { Stage }
-import ./credit
+import ./cluster { Action, Ending }
 import ./messages { Message, Node }
 import ./network { Tick }
-import ./stock
 
 pub type Event = of_return(index: Size, Step) | crashed(Node) | restarted(Node) | faults_stopped
 
@@ -17,4 +14,4 @@ pub type Step =
   | timed_out
   | resumed    // The coordinator found it unsettled after a restart.
   | cancelled  // The coordinator heard the shopper cancel, in time or not.
-  | settled(Stage, stock.Status, credit.Outcome, is_cancelled: Bool)
+  | settled(Ending)

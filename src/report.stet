@@ -1,31 +1,23 @@
 // What the command prints about a finished run.
 import unicode
 import ./audit { Conduct }
-import ./coordinator { Stage }
-import ./credit
+import ./cluster { Ending }
 import ./returns { Return }
 import ./simulation { Plan, Record }
-import ./stock
 
-pub table describe_stage(
-  stage: Stage,
-  stocked: stock.Status,
-  credited: credit.Outcome,
-  is_cancelled: Bool,
-) -> Text {
-  :inspecting | _     | _                  | _    => "inspecting"
-  :restocking | _     | _                  | _    => "restocking"
-  :reserving  | _     | _                  | _    => "reserving"
-  :refunding  | _     | _                  | _    => "refunding"
-  :issuing    | _     | _                  | _    => "issuing"
-  :undoing    | _     | _                  | _    => "undoing"
-  :refunded   | :held | :as_credit(amount) | _    => "refunded: {amount} as credit, item held"
-  :refunded   | _     | :as_credit(amount) | _    => "refunded: {amount} as credit"
-  :refunded   | :held | _                  | _    => "refunded: item held"
-  :refunded   | _     | _                  | _    => "refunded"
-  :undone     | _     | _                  | true => "undone: cancelled"
-  :undone     | _     | :credit_refused    | _    => "undone: credit refused"
-  :undone     | _     | _                  | _    => "undone: card declined"
+pub fn describe_ending(ending: Ending) -> Text {
+  match ending.stage {
+    :refunded => match (ending.credit, ending.stock) {
+      (:as_credit(amount), :held) => "refunded: {amount} as credit, item held"
+      (:as_credit(amount), _) => "refunded: {amount} as credit"
+      (_, :held) => "refunded: item held"
+      else => "refunded"
+    }
+    :undone if ending.is_cancelled => "undone: cancelled"
+    :undone if ending.credit == :credit_refused => "undone: credit refused"
+    :undone => "undone: card declined"
+    :inspecting | :restocking | :reserving | :refunding | :issuing | :undoing => ending.stage.name
+  }
 }
 
 pub fn endings(items: [Return], records: [Record]) -> Text {
@@ -39,11 +31,7 @@ pub fn endings(items: [Return], records: [Record]) -> Text {
       item.condition.name,
       "{record.actions.count(action => action is :by_payment(_))}",
       if record.settled_at is some(tick) { "{tick}" } else { "never" },
-      if record.stage is some(stage) {
-        describe_stage(stage, record.stock, record.credit, record.is_cancelled)
-      } else {
-        "not opened"
-      },
+      if record.ending is some(ending) { describe_ending(ending) } else { "not opened" },
     ])
   }
 

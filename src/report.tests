@@ -1,8 +1,9 @@
+import ./coordinator { Stage }
 import ./typing { Typing }
 
 test "a broken rule is reported with its seed and its return" {
   items = [Return { name: "lamp", amount: 25.00 }]
-  records = [Record { stage: :refunding }]
+  records = [Record { ending: Ending { stage: :refunding } }]
   expect verdict(violations(Plan { seed: 7, faults_stop: 0 }, items, records, [Conduct()]))
     == "RULES WERE BROKEN:\nseed 7: lamp didn't settle in time\n"
   expect endings(items, records).lines()[1] == "lamp     25.00  fit          0    never  refunding"
@@ -10,7 +11,13 @@ test "a broken rule is reported with its seed and its return" {
 
 test "the time to settle is counted from the plan's end of the faults" {
   items = [Return { name: "lamp", amount: 25.00, condition: :damaged }]
-  records = [Record { stage: :refunded, settled_at: 600, actions: [:by_payment(:paid_out(25.00))] }]
+  records = [
+    Record {
+      ending: Ending { stage: :refunded },
+      settled_at: 600,
+      actions: [:by_payment(:paid_out(25.00))],
+    },
+  ]
   expect violations(Plan { seed: 7, faults_stop: 100 }, items, records, [Conduct()]) == []
   expect violations(Plan { seed: 7, faults_stop: 99 }, items, records, [Conduct()])
     == ["seed 7: lamp didn't settle in time"]
@@ -18,7 +25,7 @@ test "the time to settle is counted from the plan's end of the faults" {
 
 test "an ending counts voided and declined attempts too" {
   record = Record {
-    stage: :refunded,
+    ending: Ending { stage: :refunded },
     settled_at: 600,
     actions: [
       :by_stock(:restocked),
@@ -33,10 +40,10 @@ test "an ending counts voided and declined attempts too" {
 }
 
 test "a cancelled return is called that only if it was undone" {
-  (stage, ending): (Stage, Str) = each((:undone, "undone: cancelled"), (:refunded, "refunded"))
-  record = Record { stage, is_cancelled: true, settled_at: 600 }
+  (stage, words): (Stage, Str) = each((:undone, "undone: cancelled"), (:refunded, "refunded"))
+  record = Record { ending: Ending { stage, is_cancelled: true }, settled_at: 600 }
   expect endings([Return { name: "lamp", amount: 25.00 }], [record]).lines()[1]
-    == "lamp     25.00  fit          0      600  {ending}"
+    == "lamp     25.00  fit          0      600  {words}"
 }
 
 test "the table has each name as it was typed, and its columns line up" (typings: List<Typing>) {

@@ -1,13 +1,11 @@
 // Runs returns through the nodes on a simulated clock. Every choice comes from the seed.
 import random { Rng }
-import ./cluster { Action, Cluster, MessageId }
-import ./coordinator { Stage, timeout }
-import ./credit
+import ./cluster { Action, Cluster, Ending, MessageId }
+import ./coordinator { timeout }
 import ./events { Event, Step }
 import ./messages { Node }
 import ./network { Faults, Tick }
 import ./returns { Return }
-import ./stock
 
 // A crashed node is down for up to this long.
 const max_downtime = 300
@@ -18,12 +16,9 @@ const cutoff = 5_000
 // Returns come in during the first half of the time before `faults_stop`.
 pub data Plan { seed: Int, faults: Faults = Faults {}, crashes: u32 = 0, faults_stop: u32 }
 
-// How a return ended up.
+// What a run did with one return.
 pub data Record {
-  stage: Stage? = none,
-  stock: stock.Status = :unseen,
-  credit: credit.Outcome = :no_credit,
-  is_cancelled: Bool = false,
+  ending: Ending? = none,  // This is none if the return was never opened.
   settled_at: Tick? = none,
   actions: List<Action> = [],
 }
@@ -189,10 +184,7 @@ fn Simulation.deliver(edit self, index: Size, id: MessageId) {
   if @clusters[index].saga.is_settled() and not @settled_at.has(index) {
     @settled_at[index] = @now
     _ = @timers.swap_remove(index)
-    ended = @clusters[index]
-    step =
-      Step.settled(ended.saga.stage, ended.stock, ended.credit_outcome(), ended.saga.is_cancelled)
-    @note(index, step)
+    @note(index, :settled(@clusters[index].ending()))
   }
 
   if turn.sent is some(next) { @send(index, next) }
@@ -221,12 +213,5 @@ fn Simulation.note(edit self, index: Size, take step: Step) {
 
 fn Simulation.record(self, index: Size) -> Record {
   opened = @clusters.get(index) else return Record {}
-  Record {
-    stage: opened.saga.stage,
-    stock: opened.stock,
-    credit: opened.credit_outcome(),
-    is_cancelled: opened.saga.is_cancelled,
-    settled_at: @settled_at.get(index),
-    actions: opened.actions,
-  }
+  Record { ending: opened.ending(), settled_at: @settled_at.get(index), actions: opened.actions }
 }

@@ -1,5 +1,6 @@
 import ./audit { Conduct }
 import ./cluster { Happening }
+import ./coordinator { Stage }
 import ./messages { Message }
 import ./returns { Credit, Wait }
 import ./tally { Count, Tally }
@@ -72,7 +73,7 @@ fn by_hand(item: Return) -> (Stage, List<Action>) {
 fn expect_same_as_by_hand(plan: Plan, items: [Return]) {
   for index, record in run(plan, items, (_, _) => {}) {
     (stage, actions) = by_hand(items[index])
-    expect record.stage == stage
+    expect record.ending?.stage == stage
     expect record.actions.filter(action => action != :by_payment(:voided_attempt)) == actions
     grace = if items[index].gift > 0 or items[index].takes_credit { 560 } else { 500 }
     expect record.settled_at is some(tick) and tick <= Int(plan.faults_stop) + grace
@@ -156,8 +157,7 @@ fn as_if_shelved(event: Event) -> Event {
     :delivered(message, some(:by_stock(:held_item))) => :delivered(message, :by_stock(:restocked))
     :delivered(message, some(:by_stock(:released_item))) =>
       :delivered(message, :by_stock(:unstocked))
-    :settled(stage, :held, credited, is_cancelled) =>
-      :settled(stage, :shelved, credited, is_cancelled)
+    :settled(ending) if ending.stock == :held => :settled(Ending { ..ending, stock: :shelved })
     else => step
   })
 }
@@ -255,7 +255,7 @@ test "a node that's down neither hears nor speaks, and none crashes once the fau
       :of_return(_, :sent(message, _) | :unsent(message)) => expect not down.has(message.sender())
       :of_return(_, :delivered(message, _)) => expect not down.has(message.recipient())
       :of_return(_, :missed(message)) => expect down.has(message.recipient())
-      :of_return(_, :opened | :timed_out | :resumed | :cancelled | :settled(_, _, _, _)) =>
+      :of_return(_, :opened | :timed_out | :resumed | :cancelled | :settled(_)) =>
         expect not down.has(:coordinator)
       :faults_stopped => {}
     }
@@ -273,7 +273,7 @@ test "the coordinator times out 50 ticks after its latest request, unless it set
     match event {
       :of_return(index, :sent(:request(_), _)) => timers[index] = tick + 50
       :of_return(index, :timed_out) => expect timers.swap_remove(index) == tick
-      :of_return(index, :settled(_, _, _, _)) => _ = timers.swap_remove(index)
+      :of_return(index, :settled(_)) => _ = timers.swap_remove(index)
       :crashed(:coordinator) => timers.clear()
       else => {}
     }
@@ -369,7 +369,7 @@ fn happenings(seen: [(Tick, Event)], index: Size, item: Return) -> List<(Tick, H
         found.push((tick, :arrival(id, item.outside(done))))
         if action is some(new) { done.push(new) }
       }
-      :missed(_) | :settled(_, _, _, _) => {}
+      :missed(_) | :settled(_) => {}
     }
   }
 
@@ -408,7 +408,8 @@ fn expect_proved_recovery(plan: Plan) {
       .filter(((tick, _)) => tick <= alone.recovery_time())
     timer = schedule.first_where(((_, happening)) => happening == :timeout)?.0 else 50
     expect alone.recover(min(timer, 50), schedule)
-    expect records[index].stage == alone.saga.stage and records[index].actions == alone.actions
+    expect records[index].ending?.stage == alone.saga.stage
+      and records[index].actions == alone.actions
   }
 }
 
@@ -511,23 +512,24 @@ fn expect_cancellations_kept(plan: Plan, items: [Return]) -> Set<(Stage, Stage)>
   var met = Set<(Stage, Stage)>()
   for index, item in items {
     record = records[index]
-    ending = record.stage else panic("every return is opened")
+    ending = record.ending else panic("every return is opened")
     expect audit.violations(item, record, conducts[index], plan.faults_stop) == []
 
     past = happenings(seen, index, item)
     heard_at = past.find_where(((_, happening)) => happening == :cancellation) else past.size
     before = replay(item, past[..heard_at]).saga
-    met.add((before.stage, ending))
+    met.add((before.stage, ending.stage))
     match before.stage {
-      :inspecting | :restocking | :reserving => expect ending == :undone and record.is_cancelled
+      :inspecting | :restocking | :reserving =>
+        expect ending.stage == :undone and ending.is_cancelled
       :refunding => {
         attempts = record.actions.filter(action => action is :by_payment(_))
-        expect attempts.size == before.attempt and record.is_cancelled
-        expect (ending == :refunded) == (attempts.last() is some(:by_payment(:paid_out(_))))
+        expect attempts.size == before.attempt and ending.is_cancelled
+        expect (ending.stage == :refunded) == (attempts.last() is some(:by_payment(:paid_out(_))))
       }
       :issuing | :undoing | :refunded | :undone => {
         done = record.actions.filter(action => action != :by_payment(:voided_attempt))
-        expect (ending, done) == by_hand(item) and not record.is_cancelled
+        expect (ending.stage, done) == by_hand(item) and not ending.is_cancelled
       }
     }
   }
@@ -584,7 +586,7 @@ fn expect_tries_on_time(seen: [(Tick, Event)], index: Size, wait: Wait) {
           expect next_try == tick and not is_down
           next_try = none
         }
-        :settled(_, _, _, _) => next_try = none
+        :settled(_) => next_try = none
         else => expect not (is_first_try and next_try == tick)
       }
       else => {}

@@ -32,8 +32,7 @@ fn describe_step(tick: Tick, step: Step) -> Text {
     :timed_out => "coordinator times out"
     :resumed => "coordinator resumes the return"
     :cancelled => "shopper cancels"
-    :settled(stage, stocked, credited, is_cancelled) =>
-      "SETTLED, {report.describe_stage(stage, stocked, credited, is_cancelled)}"
+    :settled(ending) => "SETTLED, {report.describe_ending(ending)}"
   }
 }
 

@@ -80,11 +80,11 @@ inline fn Tally.observe_step(edit self, index: Size, step: Step) {
       @counts.increment(:refused)
       if @progress[index] == :undone { @counts.increment(:refused_undone) }
     }
-    :settled(:refunded, stocked, _, _) => {
+    :settled(ending) if ending.stage == :refunded => {
       @counts.increment(:refunded)
-      if stocked == :held { @counts.increment(:held) }
+      if ending.stock == :held { @counts.increment(:held) }
     }
-    :settled(_, _, _, _) => {
+    :settled(_) => {
       @progress[index] = :undone
       @counts.increment(:undone)
     }

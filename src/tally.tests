@@ -1,3 +1,4 @@
+import ./cluster { Ending }
 import ./messages { Message }
 import ./network { Faults }
 import ./returns { Return }
@@ -37,14 +38,8 @@ test "a hard case is counted only when it happens" {
     ([payment, old_question, old_question], [0, 0, 0]),
     ([payment, old_question, question, question], [1, 0, 0]),
     ([payment, :missed(:request(:to_payment(:resolve(2))))], [0, 0, 0]),
-    (
-      [payment, :settled(:refunded, :shelved, :no_credit, is_cancelled: false), question],
-      [1, 0, 0],
-    ),
-    (
-      [:settled(:undone, :withdrawn, :no_credit, is_cancelled: false), old_question, refund],
-      [0, 1, 1],
-    ),
+    ([payment, :settled(Ending { stage: :refunded, stock: :shelved }), question], [1, 0, 0]),
+    ([:settled(Ending { stage: :undone, stock: :withdrawn }), old_question, refund], [0, 1, 1]),
   )
   var tally = Tally()
   tally.observe(:of_return(0, :opened))
