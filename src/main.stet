@@ -5,6 +5,7 @@ import io
 import system
 import ./audit { Conduct }
 import ./events { Event }
+import ./made_up
 import ./network { Faults, Percent, Tick }
 import ./report
 import ./returns { Return }
@@ -122,7 +123,7 @@ fn run_seeds(
   var violations = List<Text>(), tally = Tally()
   for run in 0..options.runs {
     seed = options.seed +% run
-    items = listed else returns.generate(seed, options.returns)
+    items = listed else made_up.generate(seed, options.returns)
     violations.append(run_seed(options, seed, items, edit tally, simulate, print))
   }
 

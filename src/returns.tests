@@ -10,13 +10,6 @@ test "a full shelf and a declining card recover after they've been tried" {
     == Outside { condition: :fit, has_room: true, card_accepts: true }
 }
 
-test "made-up returns follow the seed, and have every kind of trouble" {
-  made = generate(1, 100)
-  expect made.size == 100 and made == generate(1, 100) and made != generate(2, 100)
-  expect made.any(item => item.condition == :damaged) and made.any(item => item.shelf_full)
-  for declines in 0..=3 { expect made.any(item => item.declines == declines) }
-}
-
 test "a file's rows are returns" {
   expect parse("{plain_header}\nlamp,25.5,damaged,true,2\n")
     == [Return { name: "lamp", amount: 25.50, condition: :damaged, shelf_full: true, declines: 2 }]
@@ -104,10 +97,6 @@ test "cancel_after takes a whole number as declines does" {
   cell = each(" 5", "+5", "05", "5.0")
   expect parse("{cancel_header}\nlamp,25,fit,false,{cell},{cell}\n")
     == [Return { name: "lamp", amount: 25.00, declines: 5, cancel_after: 5 }]
-}
-
-test "made-up returns aren't cancelled" (seed: Int) {
-  expect generate(seed, 20).all(item => item.cancel_after is none)
 }
 
 // The known columns, each with a cell that isn't its default.

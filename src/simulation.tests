@@ -1,6 +1,7 @@
 import ./audit { Conduct }
 import ./cluster { Happening }
 import ./coordinator { Stage }
+import ./made_up
 import ./messages { Message }
 import ./returns { Credit, Wait }
 import ./tally { Count, Tally }
@@ -21,7 +22,7 @@ fn history(plan: Plan, items: [Return]) -> List<(Tick, Event)> {
 // Made-up returns whose shoppers all cancel, each within `latest` ticks.
 fn cancelling(seed: Int, count: Size, latest: Wait) -> List<Return> {
   var rng = random.stream(seed, 3)
-  returns.generate(seed, count).map(item => Return { ..item, cancel_after: rng.between(1, latest) })
+  made_up.generate(seed, count).map(item => Return { ..item, cancel_after: rng.between(1, latest) })
 }
 
 // How a clerk would pay a return's money back, and whether that would work.
@@ -88,7 +89,7 @@ test "whatever the faults, each return ends as it would by hand" (
   crashes: u8,
   faults_stop: ShortTime,
 ) {
-  expect_same_as_by_hand(Plan { seed, faults, crashes, faults_stop }, returns.generate(seed, 12))
+  expect_same_as_by_hand(Plan { seed, faults, crashes, faults_stop }, made_up.generate(seed, 12))
 }
 
 test "gift parts and limits at the ends of their ranges end as they would by hand" {
@@ -130,7 +131,7 @@ fn path_of(item: Return) -> Text {
 }
 
 test "made-up returns meet every path" {
-  expect Set.of(returns.generate(1, 2_000).map(path_of)) == Set<Text>.of([
+  expect Set.of(made_up.generate(1, 2_000).map(path_of)) == Set<Text>.of([
     "pay",
     "dead",
     "dead reserve issue",
@@ -170,7 +171,7 @@ test "a full shelf changes no tick, message or refund, but only where the item i
   is_full: [Bool; 6],
 ) {
   plan = Plan { seed, faults, crashes, faults_stop }
-  roomy = returns.generate(seed, 6).map(item => Return { ..item, shelf_full: false })
+  roomy = made_up.generate(seed, 6).map(item => Return { ..item, shelf_full: false })
   crowded = List.filled_by(6, at => Return { ..roomy[at], shelf_full: is_full[at] })
   expect history(plan, crowded).map(((tick, event)) => (tick, as_if_shelved(event)))
     == history(plan, roomy)
@@ -181,7 +182,7 @@ data Due { at: Tick, index: Size, message: Message }
 
 fn expect_arrivals_as_planned(plan: Plan) {
   var on_the_way = List<Due>()
-  for (tick, event) in history(plan, returns.generate(plan.seed, 6)) {
+  for (tick, event) in history(plan, made_up.generate(plan.seed, 6)) {
     match event {
       :of_return(index, :sent(message, travel_times)) => for time in travel_times {
         on_the_way.push(Due { at: tick + time, index, message })
@@ -218,18 +219,18 @@ test "copies arrive as planned in a storm, and when they outlast their return" {
 
 test "returns that wait out a dead network settle when it's back" {
   plan = Plan { ..stormy, faults: Faults { loss: 100 } }
-  items = returns.generate(1, 20)
+  items = made_up.generate(1, 20)
   expect_same_as_by_hand(plan, items)
   expect run(plan, items, (_, _) => {}).all(record => record.settled_at is some(at) and at > 2_000)
 }
 
 test "nothing times out on a healthy network" (seed: Int) {
-  seen = history(Plan { seed, faults_stop: 100 }, returns.generate(seed, 12))
+  seen = history(Plan { seed, faults_stop: 100 }, made_up.generate(seed, 12))
   expect not seen.any(((_, event)) => event is :of_return(_, :timed_out))
 }
 
 test "a seed repeats its run, and another seed doesn't" {
-  items = returns.generate(1, 12)
+  items = made_up.generate(1, 12)
   expect history(stormy, items) == history(stormy, items)
   expect history(stormy, items) != history(Plan { ..stormy, seed: 2 }, items)
 }
@@ -242,7 +243,7 @@ test "a node that's down neither hears nor speaks, and none crashes once the fau
   seed: Int,
 ) {
   var down = Set<Node>()
-  for (tick, event) in history(Plan { ..stormy, seed }, returns.generate(seed, 12)) {
+  for (tick, event) in history(Plan { ..stormy, seed }, made_up.generate(seed, 12)) {
     match event {
       :crashed(node) => {
         expect not down.has(node) and tick < 2_000
@@ -268,7 +269,7 @@ test "the coordinator times out 50 ticks after its latest request, unless it set
   seed: Int,
 ) {
   var timers = Map<Size, Tick>()
-  for (tick, event) in history(Plan { ..stormy, seed }, returns.generate(seed, 6)) {
+  for (tick, event) in history(Plan { ..stormy, seed }, made_up.generate(seed, 6)) {
     expect timers.all((_, at) => at >= tick)
     match event {
       :of_return(index, :sent(:request(_), _)) => timers[index] = tick + 50
@@ -284,7 +285,7 @@ test "the coordinator times out 50 ticks after its latest request, unless it set
 
 test "every node crashes, both while idle and before it sends, and is back within 300 ticks" {
   plan = Plan { ..stormy, crashes: 400, faults_stop: 60_000 }
-  seen = history(plan, returns.generate(1, 200))
+  seen = history(plan, made_up.generate(1, 200))
   var crashed_at = Map<Node, Tick>(), kinds = Set<(Node, Bool)>()
   for at, (tick, event) in seen {
     if event is :restarted(node) { expect 1 <= tick - crashed_at[node] <= 300 }
@@ -304,14 +305,14 @@ test "the credit node crashes just if some return has a gift part or takes credi
 }
 
 test "returns come in throughout the first half of the faults" {
-  seen = history(Plan { seed: 1, faults_stop: 10 }, returns.generate(1, 100))
+  seen = history(Plan { seed: 1, faults_stop: 10 }, made_up.generate(1, 100))
   opened = seen.filter(((_, event)) => event is :of_return(_, :opened))
   expect opened.size == 100
   expect Set.of(opened.map(((tick, _)) => tick)) == Set.of([0, 1, 2, 3, 4, 5])
 }
 
 test "no message is lost, repeated or delayed once the faults stop" (seed: Int, faults: Faults) {
-  for (tick, event) in history(Plan { seed, faults, faults_stop: 20 }, returns.generate(seed, 6)) {
+  for (tick, event) in history(Plan { seed, faults, faults_stop: 20 }, made_up.generate(seed, 6)) {
     if tick >= 20 and event is :of_return(_, :sent(_, travel_times)) {
       expect travel_times is [time] and 1 <= time <= 10
     }
@@ -322,7 +323,7 @@ test "no message is lost, repeated or delayed once the faults stop" (seed: Int, 
 test "nothing is retried or reversed until the payment node has said how the refund ended" (
   seed: Int,
 ) {
-  items = returns.generate(seed, 12) + cancelling(seed, 6, 1_000)
+  items = made_up.generate(seed, 12) + cancelling(seed, 6, 1_000)
   var uncertain = Map<Size, Int>()
   for (_, event) in history(Plan { ..stormy, seed }, items) {
     :of_return(index, step) = event else continue
@@ -391,7 +392,7 @@ fn replay(item: Return, past: [(Tick, Happening)]) -> Cluster {
 
 // Replays each return alone on a new Cluster, and hands it to `recover` once all is calm.
 fn expect_proved_recovery(plan: Plan) {
-  items = returns.generate(plan.seed, 4) + cancelling(plan.seed, 3, 300)
+  items = made_up.generate(plan.seed, 4) + cancelling(plan.seed, 3, 300)
   var seen = List<(Tick, Event)>()
   records = run(plan, items, (tick, event) => seen.push((tick, event)))
   last_fault = seen.find_last_where(((_, event)) => event is :faults_stopped | :restarted(_))
@@ -439,7 +440,7 @@ test "a crash is counted as between saving and sending just if its node had save
   seed: Int,
   faults: Faults,
 ) {
-  items = returns.generate(seed, 4) + cancelling(seed, 2, 300)
+  items = made_up.generate(seed, 4) + cancelling(seed, 2, 300)
   seen = history(Plan { seed, faults, crashes: 40, faults_stop: 2_000 }, items)
   var totals = Tally(), expected = 0
   for at, (_, event) in seen {
@@ -479,7 +480,7 @@ fn hard_refund_cases(item: Return, past: [(Tick, Happening)]) -> List<Count> {
 }
 
 fn expect_true_refund_totals(plan: Plan) {
-  items = returns.generate(plan.seed, 4)
+  items = made_up.generate(plan.seed, 4)
   seen = history(plan, items)
   var totals = Tally(), met = List<Count>()
   for (_, event) in seen { totals.observe(event) }

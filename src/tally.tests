@@ -1,4 +1,5 @@
 import ./cluster { Ending }
+import ./made_up
 import ./messages { Message }
 import ./network { Faults }
 import ./returns { Return }
@@ -19,7 +20,7 @@ test "stormy runs meet every hard case" {
   faults = Faults { loss: 20, repeat: 20, delay: 20 }
   for seed in 1..=20 {
     plan = Plan { seed, faults, crashes: 12, faults_stop: 2_000 }
-    _ = simulation.run(plan, returns.generate(seed, 8), (_, event) => tally.observe(event))
+    _ = simulation.run(plan, made_up.generate(seed, 8), (_, event) => tally.observe(event))
   }
 
   expect tally.of(:refunded) + tally.of(:undone) == 160

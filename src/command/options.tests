@@ -1,8 +1,8 @@
 // What each option does, and the mistakes that a command line can have.
 import server/scenarios { run_command, write_file }
+import ../made_up
 import ../main { with_tool }
 import ../network { Faults }
-import ../returns
 import ../samples { example, plain_header }
 import ../simulation { Plan }
 import ../story
@@ -74,7 +74,7 @@ test "each fault option causes its own fault, and no other" with scenarios {
 }
 
 fn trace_of(plan: Plan, count: Size) -> Text {
-  items = returns.generate(plan.seed, count)
+  items = made_up.generate(plan.seed, count)
   var lines = ""
   _ = simulation.run(plan, items, (tick, event) => lines.add(story.line(tick, event, items)))
   lines
