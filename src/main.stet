@@ -6,6 +6,7 @@ import system
 import ./audit { Conduct }
 import ./events { Event }
 import ./made_up
+import ./names
 import ./network { Faults, Percent, Tick }
 import ./report
 import ./returns { Return }
@@ -48,7 +49,7 @@ fn Options.plan(self, seed: Seed) -> Plan {
 // The position of the return to follow, or none without --follow.
 fn Options.followed(self, items: [Return]) -> Size? {
   name = try @follow
-  returns.find_named(items, name)
+  names.find(items.map(item => item.name[..]), name)
     else fail cli.invalid("refund-saga", "--follow: there's no return named {name}")
 }
 

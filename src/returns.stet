@@ -4,9 +4,9 @@ import error
 import unicode
 import ./cluster { Action, Outside }
 import ./inspection { Condition }
+import ./names { Name }
 import ./payment { Money }
 
-pub type Name = Text where is_name(it), "has to be printable, and can't be blank"
 pub type Price = Money where it > 0, "has to be more than 0"
 pub type Credit = Money where it >= 0, "can't be less than 0"
 pub type Wait = Int where 1 <= it <= 4_294_967_295, "has to be from 1 to 4294967295, or empty"
@@ -27,36 +27,6 @@ Return is csv.Csv
 
 // A file has all of these or none.
 const credit_columns: [Str] = ["gift", "takes_credit", "credit_limit"]
-
-// It looks like a space, though Unicode counts it as a symbol.
-const blank_braille_cell = "\u{2800}"
-
-fn is_name(text: Str) -> Bool {
-  not as_seen(text).is_empty() and text.chars.all(is_printable)
-}
-
-// These three marks come with pasted Hebrew or Arabic. Each acts like an invisible letter, and
-// can't turn the rest of a line around as an override would.
-fn is_printable(char: Char) -> Bool {
-  not char.is_unsafe_to_print() or char is '\u{200e}' | '\u{200f}' | '\u{61c}'
-}
-
-// A name as a reader sees it, however it's spaced, its accents were typed, or it hides characters.
-fn as_seen(name: Str) -> Text {
-  var visible = ""
-  for char in name.chars {
-    if not unicode.is_default_ignorable(char) { visible.push_char(char) }
-  }
-
-  unicode.nfc(unicode.words(visible.replace(blank_braille_cell, " ")).join(" "))
-}
-
-// The position of the return that a row with this name would list again.
-pub fn find_named(items: [Return], name: Str) -> Size? {
-  if not is_name(name) { return none }
-  seen = as_seen(name)
-  items.find_where(item => as_seen(item.name) == seen)
-}
 
 // A heading's letters and digits, without their case.
 fn heading_key(heading: Str) -> List<Char> {
@@ -103,10 +73,8 @@ pub fn parse(text: Str) -> List<Return> {
   var allow_missing: List<Str> = ["cancel_after"]
   if not has_credit { allow_missing.extend(credit_columns) }
   items = csv.decode<Return>(text, ',', csv.RecordOptions { allow_missing })
-  var names = Set<Text>()
-  for item in items {
-    name = as_seen(item.name)
-    if not names.add(name) { fail error.other("two returns are named {name}") }
+  if names.first_repeated(items.map(item => item.name[..])) is some(name) {
+    fail error.other("two returns are named {name}")
   }
 
   items
