@@ -10,6 +10,7 @@ import ./names
 import ./network { Faults, Percent, Tick }
 import ./report
 import ./returns { Return }
+import ./returns_file
 import ./simulation { Plan, Record }
 import ./story
 import ./tally { Tally }
@@ -60,7 +61,7 @@ fn Options.shows(self, event: Event, followed: Size?) -> Bool {
 
 fn read_returns(file: cli.File?) -> List<Return>? {
   named = try file
-  returns.parse(io.read_text(named.path()))
+  returns_file.parse(io.read_text(named.path()))
 }
 
 // Runs one seed, and returns the rules that it broke.
