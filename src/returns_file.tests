@@ -192,3 +192,18 @@ test "a line break in any cell or heading is refused, by the line on which its r
   file = rows.map(cells => "\n{cells.join(",")}\n").join("")
   expect "{refusal_of(file)} ".contains(", on line {2 * row + 2} ")
 }
+
+test "of a file's several mistakes, the kind that's checked first is reported" {
+  rows = "lamp,1,fit,false,0,\nlamp,1,fit,false,0,\n"
+  bad_row = "rug,0,fit,false,0,\n"
+  two_lines = "vase,1,fit,false,0,\"torn\nstained\"\n"
+  (heading, last_rows, error_start): (Str, Text, Str) = each(
+    ("Gift", bad_row + two_lines, "gift: the heading has to be spelled exactly"),
+    ("gift", bad_row + two_lines, "a cell can't hold a line break"),
+    ("gift", bad_row, "takes_credit"),
+    ("note", bad_row, "amount"),
+    ("note", "{bad_row}12\" shade\n{two_lines}", "amount"),
+    ("note", "", "two returns are named lamp"),
+  )
+  expect refusal_of("{plain_header},{heading}\n{rows}{last_rows}").starts_with(error_start)
+}
