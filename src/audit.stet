@@ -8,12 +8,13 @@ import ./network { Tick }
 import ./returns { Return }
 import ./simulation { Record }
 
-// A return has this long to settle after the faults stop: 300 ticks for a node to restart, and the
-// 190 that `Cluster.recover` is proved to take at most, rounded up.
+// A return has this long to settle after the faults stop, and longer if it may use credit.
 pub const grace: Tick = 500
-
-// One that may use credit has longer, for three more round trips.
 pub const grace_with_credit: Tick = 560
+
+// Each is enough for a node to restart, and then for the most that `Cluster.recover` can take.
+claim grace >= simulation.max_downtime + cluster.ticks_to_settle(may_use_credit: false)
+claim grace_with_credit >= simulation.max_downtime + cluster.ticks_to_settle(may_use_credit: true)
 
 pub table Violation   | description: Str {
   refunded_twice      | "was refunded twice"

@@ -13,7 +13,7 @@ import ./network { Tick }
 import ./payment { Money }
 import ./stock
 
-part proofs/safety, proofs/progress, proofs/recovery
+part proofs/safety, proofs/recovery
 
 // A position in `Cluster.sent`.
 pub type MessageId = Size

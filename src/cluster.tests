@@ -9,7 +9,15 @@ fn Cluster.round_trip(edit self, request: MessageId?, outside: Outside) -> Messa
   @deliver(reply else panic("every request is answered"), outside).sent
 }
 
-fn Cluster.finish(edit self, outside: Outside) { @settle_undisturbed([outside; 10]) }
+// Times the coordinator out, and delivers each new message until the return has settled.
+fn Cluster.finish(edit self, outside: Outside) {
+  var next = @remind()
+  for _ in 0..most_trips(@saga.may_use_credit()) {
+    if next is not none { next = @round_trip(next, outside) }
+  }
+
+  expect @saga.is_settled()
+}
 
 // Runs a new return as far as its first refund request, which is left undelivered.
 fn Cluster.reach_refund(edit self) -> MessageId {

@@ -51,6 +51,8 @@ pub fn Saga.new(amount: Money, gift: Money = 0, takes_credit: Bool = false) -> S
 
 pub fn Saga.is_settled(self) -> Bool { @stage is :refunded | :undone }
 
+pub fn Saga.may_use_credit(self) -> Bool { @gift > 0 or @takes_credit }
+
 // What to send for a new saga, after a timeout and after a restart. It can't change the saga, so
 // silence settles nothing. Other requests are safe to repeat, but a refund is only asked about.
 pub fn Saga.reminder(self) -> Request? {

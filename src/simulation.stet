@@ -8,7 +8,7 @@ import ./network { Faults, Tick }
 import ./returns { Return }
 
 // A crashed node is down for up to this long.
-const max_downtime = 300
+pub const max_downtime = 300
 
 // A run that's still busy this long after the faults stop is cut off, with its returns as they are.
 const cutoff = 5_000

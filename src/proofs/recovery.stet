@@ -8,9 +8,22 @@
 // but it then takes at least one away.
 part of cluster
 
-// One timeout and seven round trips, or ten for a return that may use credit.
+// The longest way is an inspection, a restocking, three declines and two compensations. Credit adds
+// up to three: reserving the gift part, a refusal of the whole amount, and freeing.
+fn most_trips(may_use_credit: Bool) -> Int {
+  7 + if may_use_credit { 3 } else { 0 }
+}
+
+// One timeout, and then the longest way, with each message as slow as a healthy network allows.
+pub fn ticks_to_settle(may_use_credit: Bool) -> Tick {
+  coordinator.timeout + 2 * network.max_latency * most_trips(may_use_credit)
+}
+
 pub fn Cluster.recovery_time(self) -> Tick {
-  if @saga.gift > 0 or @saga.takes_credit { 250 } else { 190 }
+  // These are the figures that README.md promises, so a change to any of their parts fails here.
+  claim result == if @saga.gift > 0 or @saga.takes_credit { 250 } else { 190 }
+
+  ticks_to_settle(@saga.may_use_credit())
 }
 
 pub type Happening = arrival(MessageId, Outside) | timeout | cancellation
@@ -127,7 +140,7 @@ spec fn is_next(cluster: Cluster, sent: MessageId?) -> Bool {
 fn Cluster.time_out(edit self) -> MessageId? {
   claim @saga == old @saga
   claim @saga.is_settled()
-    or (is_next(self, result) and 1 <= trips_left(self) <= 7 + credit_trips(@saga))
+    or (is_next(self, result) and 1 <= trips_left(self) <= most_trips(@saga.may_use_credit()))
   claim if result is some(id) { id < @sent.size and @sent[id] is :request(_) }
 
   @remind()
@@ -163,7 +176,7 @@ fn Cluster.arrive(edit self, id: MessageId, outside: Outside) -> MessageId? {
 
   claim @saga.gift == old @saga.gift and @saga.takes_credit == old @saga.takes_credit
   claim if (old @saga).is_settled() { @saga == old @saga }
-  claim @saga.is_settled() or 1 <= trips_left(self) <= 7 + credit_trips(@saga)
+  claim @saga.is_settled() or 1 <= trips_left(self) <= most_trips(@saga.may_use_credit())
 
   // No message sets the saga back, and any that moves it on starts the next round trip.
   claim trips_left(self) <= trips_left(old self) - one_if(@saga != old @saga)
