@@ -3,7 +3,7 @@
 import ./cluster { Action }
 import ./credit
 import ./events { Step }
-import ./messages { Message }
+import ./messages { Reply, Request }
 import ./network { Tick }
 import ./returns { Return }
 import ./simulation { Record }
@@ -31,8 +31,9 @@ pub table Violation   | description: Str {
   unsettled           | "didn't settle in time"
 }
 
-// How the coordinator has treated one return's refund. An ending can't show that, since a blind
-// retry often ends well, so this follows the messages that leave and reach the coordinator.
+// What the audit has seen of one return along the way: whether the coordinator waited for each
+// answer about money, whether it kept to a cancellation, and when credit was reserved. An ending
+// can't show those, since even a blind retry often ends well.
 pub type Conduct {
   certainty: Certainty = :sure,
   cancellation: Cancellation = :unheard,
@@ -40,53 +41,67 @@ pub type Conduct {
   settled_with_reservation: Bool = false,  // A later message may free it or issue it.
 }
 
-type Certainty = sure | in_doubt(attempt: Int) | awaiting(credit.Request) | acted_in_doubt
+// Whether the coordinator knows how its latest request about money ended.
+type Certainty =
+  | sure
+  | awaiting_card(attempt: Int)
+  | awaiting_credit(credit.Request)
+  | went_on_unanswered  // It didn't wait, for the card or for credit. No later answer undoes this.
 
 type Cancellation = unheard | heard | forgotten
 
 pub fn Conduct.new() -> Conduct { Conduct {} }
 
 pub fn Conduct.observe(edit self, step: Step) {
-  @certainty = @certainty.after(step)
   match step {
-    :delivered(_, some(:by_credit(action))) =>
-      @has_reservation = is_reserved_after(action, @has_reservation)
-    :cancelled => @cancellation = :heard
-    :sent(message, _) | :unsent(message) if @cancellation == :heard and starts_step(message) =>
-      @cancellation = :forgotten
-    :settled(_) => @settled_with_reservation = @has_reservation
-    else => {}
+    // A coordinator that crashes as it sends can't know whether the request left.
+    :sent(message, _) | :unsent(message) => if message is :request(request) {
+      @certainty = @certainty.after_request(request)
+      if @cancellation == :heard and starts_step(request) { @cancellation = :forgotten }
+    }
+    :delivered(:reply(reply), _) => if @certainty.is_answered_by(reply) { @certainty = :sure }
+    :delivered(:request(_), action) => if action is some(:by_credit(done)) {
+      @has_reservation = is_reserved_after(done, @has_reservation)
+    }
+    :cancelled => {
+      @cancellation = :heard
+
+      // A reservation isn't a refund, so a cancellation frees it without waiting for the answer.
+      if @certainty is :awaiting_credit(:reserve(_)) { @certainty = :awaiting_credit(:unreserve) }
+    }
+    :settled(_) => {
+      if @certainty != :sure { @certainty = :went_on_unanswered }
+      @settled_with_reservation = @has_reservation
+    }
+    :opened | :missed(_) | :timed_out | :resumed => {}
   }
 }
 
 // "Issue" isn't one of these, since it finishes a refund that it's too late to cancel.
-fn starts_step(message: Message) -> Bool {
-  :request(request) = message else return false
+fn starts_step(request: Request) -> Bool {
   request is :to_inspection(:inspect)
     | :to_stock(:restock)
     | :to_credit(:reserve(_))
     | :to_payment(:refund(_, _))
 }
 
-fn Certainty.after(self, step: Step) -> Certainty {
-  match (self, step) {
-    // A coordinator that crashes as it sends can't know whether the request left.
-    (:sure, :sent(message, _) | :unsent(message))
-      if message is :request(:to_payment(:refund(attempt, _))) => :in_doubt(attempt)
-    (:sure, :sent(message, _) | :unsent(message)) if message is :request(:to_credit(asked)) =>
-      :awaiting(asked)
-    (:in_doubt(attempt), :sent(:request(request), _) | :unsent(:request(request)))
-      if request != :to_payment(:resolve(attempt)) => :acted_in_doubt
-    (:awaiting(asked), :sent(:request(request), _) | :unsent(:request(request)))
-      if request != :to_credit(asked) => :acted_in_doubt
-    // A reservation isn't a refund, so a cancellation frees it without waiting for the answer.
-    (:awaiting(:reserve(_)), :cancelled) => :awaiting(:unreserve)
-    (:in_doubt(_) | :awaiting(_), :settled(_)) => :acted_in_doubt
-    (:in_doubt(attempt), :delivered(:reply(:from_payment(status)), _))
-      if status.attempt == attempt => :sure
-    (:awaiting(asked), :delivered(:reply(:from_credit(status)), _)) if answers(status, asked) =>
-      :sure
+// While it waits, the coordinator may only ask about the card's attempt, or repeat a credit
+// request.
+fn Certainty.after_request(self, request: Request) -> Certainty {
+  match (self, request) {
+    (:sure, :to_payment(:refund(attempt, _))) => :awaiting_card(attempt)
+    (:sure, :to_credit(asked)) => :awaiting_credit(asked)
+    (:awaiting_card(attempt), _) if request != :to_payment(:resolve(attempt)) => :went_on_unanswered
+    (:awaiting_credit(asked), _) if request != :to_credit(asked) => :went_on_unanswered
     else => self
+  }
+}
+
+fn Certainty.is_answered_by(self, reply: Reply) -> Bool {
+  match (self, reply) {
+    (:awaiting_card(attempt), :from_payment(status)) => status.attempt == attempt
+    (:awaiting_credit(asked), :from_credit(status)) => answers(status, asked)
+    else => false
   }
 }
 
@@ -131,7 +146,7 @@ pub fn violations(
     })
     :left_reserved => conduct.settled_with_reservation
       or (conduct.has_reservation and record.settled_at is not none)
-    :acted_in_doubt => conduct.certainty == :acted_in_doubt
+    :acted_in_doubt => conduct.certainty == :went_on_unanswered
     :cancelled_unasked => record.ending?.is_cancelled == true and conduct.cancellation == :unheard
     :forgot_cancellation => conduct.cancellation == :forgotten
     :half_done => match record.ending?.stage {
