@@ -125,45 +125,80 @@ pub fn violations(
   conduct: Conduct,
   faults_stop: Tick,
 ) -> List<Violation> {
-  times = times_done(record.actions)
-  is_all_credit = record.actions.has(:by_credit(:issued_credit(item.amount)))
-  is_paid_up = is_all_credit or (times.paid > 0 and (item.gift == 0 or times.issued > 0))
-  may_be_all_credit = item.takes_credit and times.declined >= 3
-  deadline = faults_stop + if item.may_use_credit() { grace_with_credit } else { grace }
+  times = times_done(item, record.actions)
   Violation.all.filter(violation => match violation {
-    :refunded_twice => times.paid > 1 or times.issued > 1 or (times.paid > 0 and is_all_credit)
-    :wrong_amount => record.actions.any(action => match action {
-      :by_payment(:paid_out(amount)) => amount != item.amount - item.gift
-      :by_credit(:issued_credit(amount)) =>
-        amount != item.gift and not (amount == item.amount and may_be_all_credit)
-      else => false
-    })
+    :refunded_twice => times.card_share_refunds() > 1 or times.issued > 1
+    :wrong_amount => record.actions.any(action => is_wrong_amount(action, item, times))
     :restocked_twice => times.taken_in() > 1
     :restocked_damaged => times.taken_in() > 0 and item.condition == :damaged
     :paid_and_undone => times.paid + times.issued > 0 and times.undoings() > 0
-    :over_limit => record.actions.any(action => {
-      action is :by_credit(:issued_credit(amount)) and amount > item.credit_limit
-    })
-    :left_reserved => conduct.settled_with_reservation
-      or (conduct.has_reservation and record.settled_at is not none)
+    :over_limit => record.actions.any(action => is_over_limit(action, item))
+    :left_reserved => is_left_reserved(record, conduct)
     :acted_in_doubt => conduct.certainty == :went_on_unanswered
-    :cancelled_unasked => record.ending?.is_cancelled == true and conduct.cancellation == :unheard
+    :cancelled_unasked => is_cancelled_unasked(record, conduct)
     :forgot_cancellation => conduct.cancellation == :forgotten
-    :half_done => match record.ending?.stage {
-      some(:refunded) => not is_paid_up or (item.condition == :fit and times.taken_in() == 0)
-      some(:undone) =>
-        times.sent_back != 1 or times.restocked != times.unstocked or times.held != times.released
-      else => false
-    }
-    :unsettled => record.ending?.stage is not some(:refunded | :undone)
-      or not (record.settled_at is some(tick) and tick <= deadline)
+    :half_done => is_half_done(item, record, times)
+    :unsettled => not is_settled_in_time(item, record, faults_stop)
   })
 }
 
+// The card gets its share. Credit is for the gift part, or by consent for all if the card is dead.
+fn is_wrong_amount(action: Action, item: Return, times: Times) -> Bool {
+  may_be_all_credit = item.takes_credit and times.declined >= 3
+  match action {
+    :by_payment(:paid_out(amount)) => amount != item.amount - item.gift
+    :by_credit(:issued_credit(amount)) =>
+      amount != item.gift and not (amount == item.amount and may_be_all_credit)
+    else => false
+  }
+}
+
+fn is_over_limit(action: Action, item: Return) -> Bool {
+  action is :by_credit(:issued_credit(amount)) and amount > item.credit_limit
+}
+
+// Whether credit was still reserved as the return settled, or a late request reserved some after.
+fn is_left_reserved(record: Record, conduct: Conduct) -> Bool {
+  conduct.settled_with_reservation or (conduct.has_reservation and record.settled_at is not none)
+}
+
+fn is_cancelled_unasked(record: Record, conduct: Conduct) -> Bool {
+  record.ending is some(ending) and ending.is_cancelled and conduct.cancellation == :unheard
+}
+
+fn is_half_done(item: Return, record: Record, times: Times) -> Bool {
+  match record.ending?.stage {
+    some(:refunded) => not is_all_done(item, times)
+    some(:undone) => not is_all_undone(times)
+    else => false
+  }
+}
+
+// The shopper has both parts of the money, and the store has taken a fit item in.
+fn is_all_done(item: Return, times: Times) -> Bool {
+  times.card_share_refunds() > 0
+    and (item.gift == 0 or times.issued > 0)
+    and (item.condition == :damaged or times.taken_in() > 0)
+}
+
+// The item was taken from wherever it was put, and sent back once.
+fn is_all_undone(times: Times) -> Bool {
+  times.sent_back == 1 and times.restocked == times.unstocked and times.held == times.released
+}
+
+fn is_settled_in_time(item: Return, record: Record, faults_stop: Tick) -> Bool {
+  deadline = faults_stop + if item.may_use_credit() { grace_with_credit } else { grace }
+  record.ending?.stage is some(:refunded | :undone)
+    and record.settled_at is some(tick)
+    and tick <= deadline
+}
+
+// How many times each thing was done with a return.
 type Times {
   paid: Int,
   declined: Int,
   issued: Int,
+  issued_in_full: Int,  // Of those, the issues of the whole amount.
   freed: Int,
   restocked: Int,
   unstocked: Int,
@@ -172,15 +207,19 @@ type Times {
   sent_back: Int,
 }
 
+// The card's share goes back to the card, or within credit for the whole amount.
+fn Times.card_share_refunds(self) -> Int { @paid + @issued_in_full }
+
 fn Times.taken_in(self) -> Int { @restocked + @held }
 
 fn Times.undoings(self) -> Int { @freed + @unstocked + @released + @sent_back }
 
-fn times_done(actions: [Action]) -> Times {
+fn times_done(item: Return, actions: [Action]) -> Times {
   Times {
     paid: actions.count(action => action is :by_payment(:paid_out(_))),
     declined: actions.count(action => action == :by_payment(:card_declined)),
     issued: actions.count(action => action is :by_credit(:issued_credit(_))),
+    issued_in_full: actions.count(action => action == :by_credit(:issued_credit(item.amount))),
     freed: actions.count(action => action is :by_credit(:freed_credit(_))),
     restocked: actions.count(action => action == :by_stock(:restocked)),
     unstocked: actions.count(action => action == :by_stock(:unstocked)),
