@@ -5,20 +5,20 @@ import ./events { Event, Step }
 import ./messages { Node }
 import ./network
 
-pub table Count  | label: Str {
-  refunded       | "returns refunded"
-  held           | "of those, with the item held in the back room"
-  undone         | "returns undone"
-  sent           | "messages sent"
-  lost           | "messages lost"
-  repeated       | "messages repeated"
-  delayed        | "messages delayed"
-  crashes        | "crashes"
-  unsent         | "crashes between saving and sending"
-  found_paid     | "refunds asked about that had been paid"
-  voided         | "attempts asked about that hadn't arrived, and were voided"
-  refused        | "late or repeated refund requests refused"
-  refused_undone | "of those, refused after the return was undone"
+pub table Count  | is_ending: Bool | label: Str {
+  refunded       | true            | "returns refunded"
+  held           | true            | "of those, with the item held in the back room"
+  undone         | true            | "returns undone"
+  sent           | false           | "messages sent"
+  lost           | false           | "messages lost"
+  repeated       | false           | "messages repeated"
+  delayed        | false           | "messages delayed"
+  crashes        | false           | "crashes"
+  unsent         | false           | "crashes between saving and sending"
+  found_paid     | false           | "refunds asked about that had been paid"
+  voided         | false           | "attempts asked about that hadn't arrived, and were voided"
+  refused        | false           | "late or repeated refund requests refused"
+  refused_undone | false           | "of those, refused after the return was undone"
 }
 
 // As much of a return's past as the hard cases depend on.
@@ -30,10 +30,9 @@ type Cents = i128
 pub type Tally {
   counts: Map<Count, Int>,
   progress: Map<Size, Progress>,
-  compensated: Set<(Size, Node)> = Set(),  // Each return's nodes that have had their compensation.
+  saves: Saves = Saves {},
   card_cents: Cents = 0,
   credit_cents: Cents = 0,
-  has_just_saved: Bool = false,  // In the latest step, which is the one that any sending follows.
 }
 
 pub fn Tally.new() -> Tally { Tally { counts: Map(), progress: Map() } }
@@ -42,76 +41,101 @@ pub fn Tally.of(self, count: Count) -> Int { @counts.get(count) else 0 }
 
 pub fn Tally.observe(edit self, event: Event) {
   match event {
-    :of_return(index, step) => @observe_step(index, step)
+    :of_return(index, step) => {
+      @count_step(step)
+      @add_money(step)
+      @follow_refund(index, step)
+      @saves.observe(index, step)  // This is last, since `count_step` asks about the step before.
+    }
     :crashed(_) => @counts.increment(:crashes)
     :restarted(_) | :faults_stopped => {}
   }
 }
 
-// Inlining this saves about 3% of a run's time.
-inline fn Tally.observe_step(edit self, index: Size, step: Step) {
+// This and the other three that see every step are inlined for speed.
+inline fn Tally.count_step(edit self, step: Step) {
   match step {
-    :opened => {
-      @progress[index] = :open
-      for node in [Node.stock, :credit] { @compensated.swap_remove((index, node)) }
-    }
     :sent(_, travel_times) => {
       @counts.increment(:sent)
       if travel_times.is_empty() { @counts.increment(:lost) }
       if travel_times.size > 1 { @counts.increment(:repeated) }
       if travel_times.any(network.is_delayed) { @counts.increment(:delayed) }
     }
-    :unsent(_) => if @has_just_saved { @counts.increment(:unsent) }
-    :delivered(
-      :request(:to_payment(:refund(attempt, _))),
-      some(:by_payment(:paid_out(amount))),
-    ) => {
-      @progress[index] = :paid(attempt)
-      @card_cents += amount.units
-    }
-    :delivered(_, some(:by_credit(:issued_credit(amount)))) => @credit_cents += amount.units
-    :delivered(_, some(:by_payment(:voided_attempt))) => @counts.increment(:voided)
-    :delivered(:request(:to_payment(:resolve(attempt))), none)
-        if @progress[index] == :paid(attempt) => {
-      @progress[index] = :asked_after_paying
-      @counts.increment(:found_paid)
-    }
-    :delivered(:request(:to_payment(:refund(_, _))), none) => {
-      @counts.increment(:refused)
-      if @progress[index] == :undone { @counts.increment(:refused_undone) }
-    }
+    :unsent(_) => if @saves.has_just_saved { @counts.increment(:unsent) }
     :settled(ending) if ending.stage == :refunded => {
       @counts.increment(:refunded)
       if ending.stock == :held { @counts.increment(:held) }
     }
-    :settled(_) => {
-      @progress[index] = :undone
-      @counts.increment(:undone)
-    }
-    :delivered(_, _) | :missed(_) | :timed_out | :resumed | :cancelled => {}
+    :settled(_) => @counts.increment(:undone)
+    :opened | :delivered(_, _) | :missed(_) | :timed_out | :resumed | :cancelled => {}
   }
+}
 
-  // The coordinator only sends after an answer or a cancellation if that changed its saga.
-  @has_just_saved = step is :opened | :cancelled | :delivered(_, some(_)) | :delivered(:reply(_), _)
+inline fn Tally.add_money(edit self, step: Step) {
+  match step {
+    :delivered(_, some(:by_payment(:paid_out(amount)))) => @card_cents += amount.units
+    :delivered(_, some(:by_credit(:issued_credit(amount)))) => @credit_cents += amount.units
+    else => {}
+  }
+}
 
-  // A node saves the first of these even if it overtook its step, and so has nothing to undo.
-  if step is :delivered(message, _)
-      and message is :request(:to_stock(:unstock) | :to_credit(:unreserve)) {
-    @has_just_saved = @compensated.add((index, message.recipient()))
+// Counts the hard cases that a return's refund meets at the payment node.
+inline fn Tally.follow_refund(edit self, index: Size, step: Step) {
+  match step {
+    :opened => @progress[index] = :open
+    :delivered(:request(:to_payment(request)), action) => match (request, action) {
+      (:refund(attempt, _), some(:by_payment(:paid_out(_)))) => @progress[index] = :paid(attempt)
+      (:refund(_, _), none) => {
+        @counts.increment(:refused)
+        if @progress[index] == :undone { @counts.increment(:refused_undone) }
+      }
+      (:resolve(_), some(:by_payment(:voided_attempt))) => @counts.increment(:voided)
+      (:resolve(attempt), none) if @progress[index] == :paid(attempt) => {
+        @progress[index] = :asked_after_paying
+        @counts.increment(:found_paid)
+      }
+      else => {}
+    }
+    :settled(ending) if ending.stage == :undone => @progress[index] = :undone
+    else => {}
   }
 }
 
 pub fn Tally.summary(self) -> Text {
-  var rows = List<List<Text>>()
-  for count in Count.all {
-    rows.push([@of(count).with_commas(), count.label])
-    if count == :undone {
-      rows.push([money_text(@card_cents), "paid to cards"])
-      rows.push([money_text(@credit_cents), "issued as store credit"])
-    }
-  }
+  endings = @rows(Count.all.filter(count => count.is_ending))
+  money: List<List<Text>> = [
+    [money_text(@card_cents), "paid to cards"],
+    [money_text(@credit_cents), "issued as store credit"],
+  ]
+  others = @rows(Count.all.filter(count => not count.is_ending))
+  unicode.format_table(endings + money + others, [:right])
+}
 
-  unicode.format_table(rows, [:right])
+fn Tally.rows(self, counts: [Count]) -> List<List<Text>> {
+  counts.map(count => [@of(count).with_commas(), count.label])
 }
 
 fn money_text(cents: Cents) -> Text { "{cents / 100}.{Int(cents % 100).zero_pad(2)}".with_commas() }
+
+// Works out whether a node has just saved something new, which no event says.
+type Saves {
+  has_just_saved: Bool = false,  // In the latest step, which is the one that any sending follows.
+  compensated: Set<(Size, Node)> = Set(),  // Each return's nodes that have had their compensation.
+}
+
+inline fn Saves.observe(edit self, index: Size, step: Step) {
+  @has_just_saved = match step {
+    :opened => {
+      // One tally sees every seed's run, so this forgets the last run's return at the same index.
+      for node in [Node.stock, :credit] { @compensated.swap_remove((index, node)) }
+      true
+    }
+    // The coordinator only sends after an answer or a cancellation if that changed its saga.
+    :cancelled | :delivered(:reply(_), _) => true
+    // A node saves the first of these even if it overtook its step, and so has nothing to undo.
+    :delivered(:request(:to_stock(:unstock)), _) => @compensated.add((index, :stock))
+    :delivered(:request(:to_credit(:unreserve)), _) => @compensated.add((index, :credit))
+    :delivered(:request(_), action) => action is not none
+    :sent(_, _) | :unsent(_) | :missed(_) | :timed_out | :resumed | :settled(_) => false
+  }
+}
