@@ -1,16 +1,79 @@
 # Returned goods refund saga
 
-A coordinator has each returned item inspected, restocked if it's fit to sell, and refunded. If the
-shelf is full, the item is held in the back room and the refund goes ahead. What was paid by gift
-card goes back as store credit, and so does the rest if the card declines three times and the
-shopper takes credit. If the shopper doesn't, or the credit is refused, the coordinator undoes the
-earlier steps. It does the same for a shopper who cancels in time. The five nodes run on a simulated
-network that loses, delays and repeats messages while they crash and restart. A seed repeats a run
-exactly.
+This program is a simulation of how a store can refund returned goods safely on computers that fail.
+It moves no real money. You give it a list of returns, and it runs them through five simulated nodes
+that crash and restart, on a network that loses, delays and repeats their messages. It then prints
+how each return ended, and whether any rule was broken, such as that nobody is refunded twice.
+
+One node, the coordinator, has each item inspected, restocked if it's fit to sell, and refunded. If
+the refund definitely fails, or the shopper cancels in time, it undoes the earlier steps and the
+shopper gets the item back. A series of steps that can be undone in this way is called a saga.
 
 ## Running it
 
-    stet build                                  # writes tmp/main
+The file examples/all_columns.csv lists seven returns:
+
+    name,amount,condition,shelf_full,declines,gift,takes_credit,credit_limit,cancel_after
+    lamp,25.00,fit,false,0,0.00,false,0.00,
+    teapot,18.50,damaged,false,0,0.00,false,0.00,
+    boots,89.99,fit,false,2,20.00,false,100.00,
+    sofa,640.00,fit,true,3,0.00,true,1000.00,
+    radio,45.00,fit,false,3,0.00,false,0.00,
+    scarf,30.00,fit,false,0,30.00,false,10.00,
+    kettle,32.00,fit,false,0,0.00,false,0.00,15
+
+Build the program, and run it on that file:
+
+    stet build
+    tmp/main examples/all_columns.csv
+
+Every fault comes from a seed, which is 1 unless you give `--seed`, so the run prints just this:
+
+    return  amount  item     attempts  settled  ending
+    lamp     25.00  fit             1      632  refunded
+    teapot   18.50  damaged         1     1511  refunded
+    boots    89.99  fit             3     1809  refunded: 20.00 as credit
+    sofa    640.00  fit             4      622  refunded: 640.00 as credit, item held
+    radio    45.00  fit             5     1683  undone: card declined
+    scarf    30.00  fit             0     1683  undone: credit refused
+    kettle   32.00  fit             0      129  undone: cancelled
+
+         4  returns refunded
+         1  of those, with the item held in the back room
+         3  returns undone
+    113.49  paid to cards
+    660.00  issued as store credit
+       169  messages sent
+        37  messages lost
+        28  messages repeated
+        32  messages delayed
+         9  crashes
+         3  crashes between saving and sending
+         1  refunds asked about that had been paid
+         3  attempts asked about that hadn't arrived, and were voided
+         4  late or repeated refund requests refused
+         1  of those, refused after the return was undone
+
+    Every return settled, and no rule was broken.
+
+The table has a row for each return. `attempts` counts the attempts at a refund to the card, and
+`settled` is the time at which the return ended, in ticks of the simulated clock.
+
+- The lamp and the damaged teapot are refunded in full to their cards.
+- The boots were partly paid for by gift card, so 20.00 goes back as store credit. The card pays the
+  rest at the third attempt.
+- The sofa's card declines three times, and its shopper takes it all as credit. The shelf is full,
+  so the sofa is held in the back room.
+- The radio's card declines three times too, but its shopper doesn't take credit, so the return is
+  undone. Its other two attempts didn't arrive in time and were voided, which isn't a decline.
+- The scarf's gift part is over its shopper's credit limit, so that return is undone as well.
+- The kettle's shopper cancels 15 ticks after the return is opened, before any money is asked for.
+
+The totals show what was paid, and which faults and hard cases the run met. The last line is the
+verdict of an audit that watches every run.
+
+There are other ways to run it, and `--help` lists all the options.
+
     tmp/main                                    # eight made-up returns
     tmp/main --runs 10000                       # many seeds, and the hard cases that they met
     tmp/main --loss 60 --crashes 40 --trace     # every event of a worse storm
@@ -26,15 +89,31 @@ take it. These are some of its lines:
     356  radio     SETTLED, undone: card declined
     509  radio     payment gets "refund #1 of 45.00" and REFUSES it: that attempt is closed
 
-`--help` lists the options. A file of returns has the columns of examples/returns.csv: `condition`
-is fit or damaged, `shelf_full` says that there's no room at first, and `declines` is how many
-refunds the card turns down before it works. It may have three more, all or none: `gift` is the part
-of `amount` that was paid by gift card, `takes_credit` says that the shopper accepts credit for a
-dead card, and `credit_limit` is the most credit that the shopper's account can take. With or without
-those, it may have `cancel_after`: how many ticks after the return is opened its shopper cancels,
-from 1 to 4294967295, or empty if they don't.
+The exit code is 0 if every rule held, 1 if one was broken, 2 for a mistake in the options or the
+file, 3 if output was lost, and 102 if memory ran out. A closed pipe, as after `| head`, ends it
+quietly with 141.
 
-Those nine headings have to be spelled exactly. One that differs only in case, or in anything but
+## The file of returns
+
+The file is CSV, with a row of headings and then a row for each return. Its columns may come in any
+order.
+
+| Column | Needed | What it holds |
+|-|-|-|
+| `name` | always | A printable name that no other return in the file has. |
+| `amount` | always | What the shopper paid, which is more than 0, in whole cents. |
+| `condition` | always | What the inspector will find, which is `fit` or `damaged`. |
+| `shelf_full` | always | `true` if there's no room on the shelf at first, or else `false`. |
+| `declines` | always | How many refunds the card turns down before it works. |
+| `gift` | for credit | The part of `amount` that was paid by gift card. |
+| `takes_credit` | for credit | `true` if the shopper accepts credit after three declines, or else `false`. |
+| `credit_limit` | for credit | The most credit that the shopper's account can take for this return. |
+| `cancel_after` | no | How many ticks after the return is opened its shopper cancels, from 1 to 4294967295. It's empty if they don't. |
+
+A file has all three of the columns for credit, with no empty cell, or it has none, and then nobody
+gets credit. It may have `cancel_after` with or without them. One bad row refuses the whole file.
+
+The nine headings have to be spelled exactly. One that differs only in case, or in anything but
 its letters and digits, such as `Cancel After`, refuses the file, even beside the exact one. The
 error gives the right spelling. Any other heading is ignored with its column, and without a warning:
 `gift_note`, but also the misspelled `cancel_afer`, under which nobody cancels.
@@ -44,14 +123,20 @@ file, even in an ignored column, and the error gives the line on which that row 
 two ditto marks (`"`) from swallowing a return, but a real note of two lines is refused too. Quoted
 commas and quotes work, and so do rows that end in CRLF.
 
-The last row needs no line ending. Beware that a file that was cut inside its last cell may therefore
-be read as whole: a `credit_limit` of 100.00 that's cut after `10` is read as 10.00.
+The last row needs no line ending. Beware that a file that was cut inside its last cell may
+therefore be read as whole: a `credit_limit` of 100.00 that's cut after `10` is read as 10.00.
 
-The exit code is 0 if every rule held, 1 if one was broken, 2 for a mistake in the options or the
-file, 3 if output was lost, and 102 if memory ran out. A closed pipe, as after `| head`, ends it
-quietly with 141.
+## How a return ends
+
+A refund goes ahead whether the item is fit or damaged. If the shelf is full, a fit item is held in
+the back room. What was paid by gift card goes back as store credit, and so does the rest if the
+card declines three times and the shopper takes credit. The return is undone if the shopper doesn't
+take it, if any credit is refused for being over the limit, or if the shopper cancels in time.
 
 ## How it works
+
+The coordinator asks the other four nodes for these steps, in order. A step's compensation is the
+action that undoes it, and a return is undone by running those from the latest to the first.
 
 | Node | Step | Compensation | What it saves |
 |-|-|-|-|
