@@ -163,16 +163,16 @@ credit.stet. src/cluster.stet joins them and states the claims, and src/simulati
 
 ## What's proved
 
+Everything in this section is proved by `stet prove`. What's only tested is in the next one.
+
 These hold for each return, in the code that the simulation runs, for any order, loss or repetition
 of its messages, any timeouts, a cancellation at any moment, and any answers from the inspector, the
 shelf, the card and the shopper's account. What a node records is the answer that it was given.
 
 The proofs take a node's action and its saving to be one write, and so too hearing a cancellation
-and saving it. A crash is then a lost message, and a restart a timeout. The code around the nodes is
-only tested: that it gives them each return as the file lists it, keeps what they've saved through a
-crash, and prints the right ending.
+and saving it. A crash is then a lost message, and a restart a timeout.
 
-Money:
+### Money
 
 - The card is paid at most once, and credit is issued at most once. Together they never come to more
   than the amount that the return was opened with, and to exactly that if it ends refunded.
@@ -188,7 +188,7 @@ Money:
   or freed. The card isn't tried after a refusal.
 - No credit is left reserved once the return has settled, or its item has begun to go back.
 
-The item:
+### The item
 
 - An item is shelved or held at most once, never both, and never if the inspector found it damaged.
   It's shelved only if there was room, and held only if there was none.
@@ -199,7 +199,7 @@ The item:
 - A full shelf never decides a refund. The coordinator does the same for a held item as for a
   shelved one.
 
-Cancelling:
+### Cancelling
 
 - A cancellation that the coordinator hears is saved, unless it's too late, and then it changes
   nothing. It's too late once the coordinator has decided to issue credit, even if that request is
@@ -208,10 +208,7 @@ Cancelling:
 - Once a cancellation is saved, the coordinator starts no new attempt on the card. One that's under
   way may still pay. Unless it does, the return ends undone.
 
-When a cancellation is heard is only tested. A shopper who cancels while the coordinator is down may
-be refunded before their next try.
-
-Endings:
+### Endings
 
 - A return is undone only when the shopper has cancelled, credit has really been refused, or the
   card has really declined three times and the shopper doesn't take credit.
@@ -223,47 +220,68 @@ Endings:
   ten trips. That's from any state that faults can leave it in, even if late or repeated messages
   are still arriving. Healthy means that each new message arrives within 10 ticks, and that the
   coordinator times out just when it has waited 50. Those conditions are written out in
-  src/proofs/recovery.stet. That the simulator meets them is only tested, by replaying its runs.
+  src/proofs/recovery.stet.
 
-The command:
+### The command
 
 - Once it has run its seeds, it exits with 0 only if each was audited, for as many returns as were
   asked for, and no audit found a broken rule. Each seed that's audited is one that `--seed`
-  accepts. The audit itself, and that it's shown the run's true events, are only tested.
+  accepts.
+- The time that the audit allows for settling is enough for the longest that a node may be down,
+  and then the 190 or 250 ticks above.
 - At a chance of 0, the network never plans a loss, a repeat or a delay. At 100 it always does,
-  though a lost message isn't also repeated or delayed. The chances in between are only tested.
+  though a lost message isn't also repeated or delayed.
+- The limits in package.stet keep the clock and unseeded random numbers out of the program.
 
-The limits in package.stet keep the clock and unseeded random numbers out of the program.
+## What's only tested
 
-## What's only tested or checked
+Nothing in this section is proved. `stet test --scripts` runs the tests.
 
-Every run is audited for rules 1 to 6, 10 and 11 of NOTES.md and for credit over the limit, and
-that's what "no rule was broken" means. The audit compares each payment, issue of credit, shelving
-and hold with the return as it was given. It follows the messages, to see that nothing is retried,
-reversed or settled while a refund is uncertain or a credit request is unanswered (though a
-cancellation may free a reservation at once), that no step but an issue of credit is started after a
-cancellation, and that no credit is reserved when a return settles or when the run ends. And it
-allows 500 ticks to settle after the faults stop, or 560 with credit, which covers the 300 that a
-node may take to restart and the 190 or 250 above. It doesn't run a seed twice to check rule 7.
+### The simulator
 
-The rest is only tested:
+- It gives the nodes each return as the file lists it, with its gift part, consent and limit. It
+  keeps what they've saved through a crash, and keeps returns apart.
+- It delivers each copy of a message at its planned tick, and no other. Its timers, crashes and
+  restarts keep to NOTES.md, and the credit node crashes only in a run that may need it.
+- Once the faults stop, it meets the conditions under which settling is proved. The tests replay its
+  runs to see that.
+- Each option reaches it, and causes its own fault and no other. That includes the network's chances
+  between 0 and 100.
+- A shopper cancels only as the file says, is heard once and at the right tick, and tries again
+  while the coordinator is down. Such a shopper may be refunded before their next try.
+- A seed repeats its run, and made-up returns meet every path.
+
+### Whole runs
 
 - Faults change no ending if the shopper doesn't cancel: tests compare each one with what a clerk
   would do by hand. They can decide whether a cancellation comes in time.
-- A shopper cancels only as the file says, is heard once and at the right tick, and tries again
-  while the coordinator is down. A run in which nobody cancels prints the same without the column.
+- A run in which nobody cancels prints the same without the `cancel_after` column.
 - A full shelf changes no tick or message of a whole run, apart from the words for holding an item.
-- Each return's gift part, consent and limit reach the nodes as they were given, and made-up returns
-  meet every path. The credit node crashes only in a run that may need it.
-- The simulator delivers each copy of a message at its planned tick, and no other. Its timers,
-  crashes and restarts keep to NOTES.md, it keeps returns apart, and a seed repeats its run.
-- Each option reaches the simulation, and causes its own fault and no other.
-- The audit catches each harm in forged runs, and the command then names the seed and exits with 1.
+- A run's time grows about in step with its events.
+
+### The file and the output
+
+- Reading the file is only tested, and so is all that's printed, including each return's ending.
+- A file that's accepted has a return for each line after its headings that isn't a blank row, and
+  no known column is ignored for its heading's case, spacing or punctuation.
+- A return that's listed twice refuses the file, and `--follow` finds a return by just the spellings
+  that would count as listing it twice.
 - The totals about refunds count just the hard cases that the payment node met, and a return is
   printed and counted as "item held" just if it was refunded with its item in the back room.
 - The two totals of money are exact, even for the largest amounts.
-- Reading the file, which includes refusing a return that's listed twice, and all that's printed.
-- A file that's accepted has a return for each line after its headings that isn't a blank row, and no
-  known column is ignored for its heading's case, spacing or punctuation.
-- `--follow` finds a return by just the spellings that would count as listing it twice.
-- A run's time grows about in step with its events.
+
+### The audit
+
+Every run is audited for rules 1 to 6, 10 and 11 of NOTES.md and for credit over the limit, and
+that's what "no rule was broken" means. The audit itself, and that it's shown the run's true events,
+are only tested: it catches each harm in forged runs, and the command then names the seed and exits
+with 1.
+
+- It compares each payment, issue of credit, shelving and hold with the return as it was given.
+- It follows the messages, to see that nothing is retried, reversed or settled while a refund is
+  uncertain or a credit request is unanswered, though a cancellation may free a reservation at once.
+- It sees that no step but an issue of credit is started after a cancellation, and that no credit is
+  reserved when a return settles or when the run ends.
+- It allows a return 500 ticks to settle after the faults stop, or 560 if it has a gift part or its
+  shopper takes credit. That includes the 300 that a node may take to restart.
+- It doesn't run a seed twice to check rule 7.
