@@ -32,8 +32,8 @@ None.
 - An item that's held for a full shelf isn't shelved later, though the shelf gains room. Staff move
   it, outside this program. On the shelf or not, an item isn't sold before its refund is paid, so
   it's always there to take out again, for as long as the faults last.
-- A gift part needs no consent. If it's the whole amount, the card isn't tried. If the card is dead,
-  the whole amount is reserved in place of the gift part.
+- A gift part needs no consent. If it's the whole amount, the card isn't tried. When a shopper
+  takes credit for a dead card, the whole amount is reserved in place of the gift part.
 - A refusal of credit undoes the whole return, even if the gift part alone would fit or the card
   would pay the rest. It ends "undone: credit refused", even if the card had declined first. The
   refusal doesn't free an earlier reservation, which the undoing does.
